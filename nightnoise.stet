@@ -1,0 +1,1 @@
+// Flies a night's departures over a town, and reports what its neighborhoods hear.
