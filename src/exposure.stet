@@ -1,0 +1,115 @@
+// Sums up a night's sound levels the way a sleeper would: how loud, how often, and how long a rest.
+
+import ./spells { Spell, covers, is_whole_spell, onsets, split }
+import ./units { Decibels, Second }
+
+// What one listening point, or one neighborhood, went through.
+pub data Exposure {
+  // The highest level of the night in decibels, and the first second that reached it.
+  peak: F64,
+  peak_at: Second,
+  // The number of loud spells.
+  events: Int,
+  loud_seconds: Int,
+  quiet_seconds: Int,
+  // The earliest of the longest quiet spells, or none if the whole night was loud.
+  longest_quiet: Spell?,
+  // The whole night in order: the events, and the quiet intervals between them.
+  spells: List<Spell>,
+}
+
+// True if the counts and the spells are those of these levels.
+pub spec fn Exposure.accounts_for(self, levels: [F64], threshold: F64) -> Bool {
+  covers(@spells, levels.size)
+    and (every spell in @spells { is_whole_spell(spell, levels, threshold) })
+    and @events == onsets(levels, threshold, levels.size)
+    and @loud_seconds == levels.count(level => level >= threshold)
+    and @loud_seconds + @quiet_seconds == levels.size
+    and is_longest_quiet(@longest_quiet, @spells)
+}
+
+pub spec fn is_longest_quiet(found: Spell?, among: [Spell]) -> Bool {
+  longest = found else return every spell in among { spell.is_loud }
+  among.has(longest)
+    and not longest.is_loud
+    and every spell in among { spell.is_loud or spell.seconds() <= longest.seconds() }
+}
+
+pub fn Exposure.of(levels: [F64], threshold: Decibels) -> Exposure {
+  require not levels.is_empty()
+  claim result.accounts_for(levels, threshold)
+  claim result.peak_at < levels.size and identical(result.peak, levels[result.peak_at])
+  claim every level in levels { not level > result.peak }
+
+  all = split(levels, threshold)
+  peak_at = loudest_second(levels)
+  proof seconds_add_up(all, levels, threshold, levels.size)
+  Exposure {
+    peak: levels[peak_at],
+    peak_at,
+    events: all.count(spell => spell.is_loud),
+    loud_seconds: all.sum(spell => if spell.is_loud { spell.seconds() } else { 0 }),
+    quiet_seconds: all.sum(spell => if spell.is_loud { 0 } else { spell.seconds() }),
+    longest_quiet: longest_quiet(all),
+    spells: all,
+  }
+}
+
+fn loudest_second(levels: [F64]) -> Second {
+  require not levels.is_empty()
+  claim result < levels.size and every level in levels { not level > levels[result] }
+
+  var loudest = 0
+  for second, level in levels {
+    invariant 0 <= loudest < levels.size
+    invariant every t in 0..second { not levels[t] > levels[loudest] }
+
+    if level > levels[loudest] { loudest = second }
+  }
+
+  loudest
+}
+
+fn longest_quiet(among: [Spell]) -> Spell? {
+  claim is_longest_quiet(result, among)
+
+  among.filter(spell => not spell.is_loud).max_by(spell => spell.seconds())
+}
+
+proof fn seconds_add_up(all: [Spell], levels: [F64], threshold: F64, end: Int) {
+  require 0 <= end <= levels.size, covers(all, end)
+  require every spell in all { is_whole_spell(spell, levels, threshold) }
+
+  spec loud = levels[..end].count(level => level >= threshold)
+  claim all.sum(spell => if spell.is_loud { spell.seconds() } else { 0 }) == loud
+  claim all.sum(spell => if spell.is_loud { 0 } else { spell.seconds() }) == end - loud
+
+  if all.last() is some(last) {
+    seconds_add_up(all[..all.size - 1], levels, threshold, last.start)
+    prove levels[last.start..end].count(level => level >= threshold)
+      == if last.is_loud { last.seconds() } else { 0 }
+    prove identical(levels[..end], levels[..last.start] + levels[last.start..end])
+  }
+}
+
+// Nobody's rest is understated: any stretch without a loud second fits in the one that's reported.
+pub proof fn no_longer_rest(heard: Exposure, levels: [F64], threshold: F64, from: Int, to: Int) {
+  require heard.accounts_for(levels, threshold), 0 <= from < to <= levels.size
+  require every t in from..to { not levels[t] >= threshold }
+  claim heard.longest_quiet is some(longest) and to - from <= longest.seconds()
+
+  in_some_spell(heard.spells, levels.size, from)
+  if heard.spells.first_where(spell => spell.start <= from < spell.end) is some(around) {
+    prove is_whole_spell(around, levels, threshold)
+    prove not around.is_loud and to <= around.end
+  }
+}
+
+proof fn in_some_spell(all: [Spell], end: Int, second: Int) {
+  require covers(all, end), 0 <= second < end
+  claim any spell in all { spell.start <= second < spell.end }
+
+  if all.last() is some(last) and second < last.start {
+    in_some_spell(all[..all.size - 1], last.start, second)
+  }
+}
