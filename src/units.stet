@@ -6,3 +6,8 @@ pub type Second = Int where it >= 0
 
 // An A-weighted sound level.
 pub type Decibels = F64 where 0.0 <= it <= 200.0
+
+// Whole degrees clockwise from the map's north. Both 0 and 360 are north.
+pub type Bearing = Int where 0 <= it <= 360
+
+pub type Knots = F64 where 0.0 <= it <= 1000.0
