@@ -11,3 +11,15 @@ pub type Decibels = F64 where 0.0 <= it <= 200.0
 pub type Bearing = Int where 0 <= it <= 360
 
 pub type Knots = F64 where 0.0 <= it <= 1000.0
+
+// A length of time in whole seconds, of up to a day.
+pub type Period = Int where 1 <= it <= 86_400
+
+pub type Meters = F64 where 1.0 <= it <= 1e7
+pub type MetersPerSecond = F64 where 1.0 <= it <= 1000.0
+
+// Meters from the map's origin. The range has room for a national grid.
+pub type Coordinate = F64 where -1e8 <= it <= 1e8
+
+// A place on a flat map.
+pub data Point { east: Coordinate, north: Coordinate }

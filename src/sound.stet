@@ -1,0 +1,45 @@
+// How loud an aircraft is at a distance. Sounds are added as energy, and never as decibels.
+
+import ./units { Decibels, Meters }
+
+// The sound energy of a level, where 0 dB has an energy of 1.
+pub fn energy_of(level: F64) -> F64 { F64(10).pow(level / 10.0) }
+
+pub fn level_of(energy: F64) -> F64 { 10.0 * energy.log10() }
+
+// One row of an aircraft's noise table: its level at a straight-line distance.
+pub data NoiseRow { distance: Meters, level: Decibels }
+
+// A noise table that can be read at any distance.
+pub type NoiseCurve { bands: List<Band> }
+
+// From `distance` to the next band's, the energy is proportional to the distance to this power.
+// That's a straight line in decibels against the logarithm of the distance.
+type Band { distance: F64, energy: F64, exponent: F64 }
+
+// Sound that only spreads out loses 6 dB each time that the distance doubles.
+const inverse_square = -2.0
+
+// The rows have to be in order of distance, with no two at the same one.
+pub fn NoiseCurve.new(rows: [NoiseRow]) -> NoiseCurve {
+  require not rows.is_empty()
+
+  var bands = List<Band>()
+  for index, row in rows {
+    exponent = rows.get(index + 1).map(next => exponent_between(row, next)) else inverse_square
+    bands.push(Band { distance: row.distance, energy: energy_of(row.level), exponent })
+  }
+
+  NoiseCurve { bands }
+}
+
+fn exponent_between(near: NoiseRow, far: NoiseRow) -> F64 {
+  require near.distance < far.distance
+
+  (far.level - near.level) / (10.0 * (far.distance / near.distance).log10())
+}
+
+pub fn NoiseCurve.energy_at(self, distance: F64) -> F64 {
+  band = @bands.last_where(band => band.distance <= distance) else return @bands[0].energy
+  band.energy * (distance / band.distance).pow(band.exponent)
+}
