@@ -1,0 +1,51 @@
+import ./units { Bearing, Coordinate }
+
+// It lifts off after 20 seconds.
+const jet = Aircraft { roll: 1000.0, speed: 100.0, climb_rate: 10.0, spacing: 60, noise: [] }
+
+fn point(east: Coordinate, north: Coordinate) -> Point { Point { east, north } }
+
+fn toward(heading: Bearing) -> Runway {
+  Runway { start: point(0.0, 0.0), heading, length: 2000.0, rank: 0 }
+}
+
+fn Position.rounded(self) -> (F64, F64, F64) { (@east.round(), @north.round(), @height.round()) }
+
+test "an aircraft rolls, lifts off, and turns only past the runway's end" {
+  flown = track(jet, toward(90), [point(2000.0, 3050.0)], 1000)
+  expect flown[0].rounded() == (0.0, 0.0, 0.0)
+  expect flown[10].rounded() == (250.0, 0.0, 0.0)
+  expect flown[20].rounded() == (1000.0, 0.0, 0.0)
+  expect flown[30].rounded() == (2000.0, 0.0, 100.0)
+  expect flown[60].rounded() == (2000.0, 3000.0, 400.0)
+  expect flown.size == 61
+}
+
+test "headings go clockwise from north" {
+  expect track(jet, toward(each(0, 360)), [], 1000)[20].rounded() == (0.0, 1000.0, 0.0)
+  expect track(jet, toward(210), [], 1000)[20].rounded() == (-500.0, -866.0, 0.0)
+}
+
+test "waypoints that are repeated, or less than a second apart, don't slow an aircraft" {
+  crowded = [2000.0, 2000.0, 2010.0, 2020.0, 2020.0, 5050.0].map(north => point(0.0, north))
+  expect track(jet, toward(0), crowded, 1000).map(at => at.rounded())
+    == track(jet, toward(0), [point(0.0, 5050.0)], 1000).map(at => at.rounded())
+}
+
+test "a track stops when its time is up" {
+  expect track(jet, toward(0), [point(0.0, 1e8)], 45).size == 45
+}
+
+test "no aircraft jumps, sinks or gets lost" (
+  aircraft: Aircraft,
+  runway: Runway,
+  waypoints: List<Point>,
+) {
+  flown = track(aircraft, runway, waypoints, 200)
+  expect flown[0] == Position.over(runway.start, 0.0)
+  for second in 1..flown.size {
+    expect flown[second].height >= flown[second - 1].height
+    expect flown[second].distance_to(flown[second - 1])
+      <= aircraft.speed.hypot(aircraft.climb_rate) + 1e-6
+  }
+}
