@@ -1,8 +1,9 @@
 // All that the airport office supplies about one night. Its parts refer to each other by their
 // positions in the plan's lists, counted from 0.
 
-import ./sound { NoiseRow }
-import ./units { Bearing, Meters, MetersPerSecond, Period, Point }
+import ./sound { NoiseRow, is_noise_table }
+import ./units { Bearing, Knots, Meters, MetersPerSecond, Period, Point, Second }
+import ./wind { Wind, is_timeline }
 
 // One direction of one strip, so a strip that's used both ways is two runways.
 pub data Runway {
@@ -34,4 +35,94 @@ pub data Aircraft {
   spacing: Period,
   // At least one row, from the nearest to the farthest.
   noise: List<NoiseRow>,
+}
+
+pub data Flight { scheduled: Second, aircraft: Size, destination: Int }
+
+pub data Plan {
+  // The length of the night.
+  seconds: Period,
+  // The most tailwind that a takeoff may have.
+  tailwind_limit: Knots,
+  // The least time between departures from different runways.
+  runway_change_spacing: Period,
+  runways: List<Runway>,
+  routes: List<Route>,
+  aircraft: List<Aircraft>,
+  // In any order.
+  flights: List<Flight>,
+  // In order of time, with the first at second 0.
+  winds: List<Wind>,
+}
+
+// True if the route goes where the flight is going, from a runway that's long enough for it.
+pub fn Plan.serves(self, route: Route, flight: Flight) -> Bool {
+  route.destination == flight.destination
+    and @aircraft[flight.aircraft].roll <= @runways[route.runway].length
+}
+
+// Why a plan can't be flown. A number is the position of the wind report, the aircraft, the route
+// or the flight that's at fault.
+pub type BadPlan =
+  | no_wind_at_start
+  | wind_out_of_order(Size)
+  | bad_noise_table(Size)
+  | unknown_runway(Size)
+  | no_waypoints(Size)
+  | duplicate_route(Size)
+  | unknown_aircraft(Size)
+  | no_route(Size)
+
+BadPlan is Shown {
+  fn text(self) -> Text {
+    match self {
+      :no_wind_at_start => "the first wind report has to be at second 0"
+      :wind_out_of_order(at) => "wind report {at} isn't later than the one before it"
+      :bad_noise_table(at) => "aircraft {at} needs a noise table whose distances increase"
+      :unknown_runway(at) => "route {at} starts from a runway that isn't in the plan"
+      :no_waypoints(at) => "route {at} has no waypoints"
+      :duplicate_route(at) => "route {at} has the same runway and destination as an earlier one"
+      :unknown_aircraft(at) => "flight {at} has an aircraft that isn't in the plan"
+      :no_route(at) => "flight {at} has no route to its destination from a long enough runway"
+    }
+  }
+}
+
+pub fn Plan.validate(self) fails BadPlan {
+  claim if succeeds { is_timeline(@winds) }
+
+  validate_winds(@winds)
+  for at, aircraft in @aircraft {
+    if not is_noise_table(aircraft.noise) { fail :bad_noise_table(at) }
+  }
+
+  var seen = Set<(Int, Int)>()
+  for at, route in @routes {
+    if route.runway >= @runways.size { fail :unknown_runway(at) }
+
+    // Its aircraft would fall silent at the runway's end, and the town would seem to sleep well.
+    if route.waypoints.is_empty() { fail :no_waypoints(at) }
+
+    // It would never be flown, and nothing would say so.
+    if seen.has((route.runway, route.destination)) { fail :duplicate_route(at) }
+    seen.add((route.runway, route.destination))
+  }
+
+  for at, flight in @flights {
+    if flight.aircraft >= @aircraft.size { fail :unknown_aircraft(at) }
+    if not @routes.any(route => @serves(route, flight)) { fail :no_route(at) }
+  }
+}
+
+fn validate_winds(winds: [Wind]) fails BadPlan {
+  claim succeeds == is_timeline(winds)
+
+  if winds.is_empty() or winds[0].since != 0 { fail :no_wind_at_start }
+  for at in 1..winds.size {
+    invariant every j in 0..at {
+      every i in 0..j { winds[i].since < winds[j].since }
+    }
+
+    if winds[at].since <= winds[at - 1].since { fail :wind_out_of_order(at) }
+  }
 }

@@ -10,6 +10,14 @@ pub fn level_of(energy: F64) -> F64 { 10.0 * energy.log10() }
 // One row of an aircraft's noise table: its level at a straight-line distance.
 pub data NoiseRow { distance: Meters, level: Decibels }
 
+pub fn is_noise_table(rows: [NoiseRow]) -> Bool {
+  for at in 1..rows.size {
+    if rows[at].distance <= rows[at - 1].distance { return false }
+  }
+
+  not rows.is_empty()
+}
+
 // A noise table that can be read at any distance.
 pub type NoiseCurve { bands: List<Band> }
 
@@ -20,9 +28,8 @@ type Band { distance: F64, energy: F64, exponent: F64 }
 // Sound that only spreads out loses 6 dB each time that the distance doubles.
 const inverse_square = -2.0
 
-// The rows have to be in order of distance, with no two at the same one.
 pub fn NoiseCurve.new(rows: [NoiseRow]) -> NoiseCurve {
-  require not rows.is_empty()
+  require is_noise_table(rows)
 
   var bands = List<Band>()
   for index, row in rows {
