@@ -1,0 +1,46 @@
+// Chooses a flight's runway, and so its route, for the wind that's blowing.
+
+import ./plan { Flight, Plan, Route }
+import ./wind { Wind }
+
+// True if the flight may take this route in this wind. A runway's rank has no say in that.
+pub fn is_usable(plan: Plan, route: Route, flight: Flight, wind: Wind) -> Bool {
+  plan.serves(route, flight)
+    and wind.tailwind(plan.runways[route.runway].heading) <= plan.tailwind_limit
+}
+
+// True if the route at this index is usable, and no usable one has a runway that's preferred to it.
+pub spec fn is_best(plan: Plan, index: Int, flight: Flight, wind: Wind) -> Bool {
+  chosen = plan.routes.get(index) else return false
+  is_usable(plan, chosen, flight, wind) and every route in plan.routes {
+    if is_usable(plan, route, flight, wind) {
+      plan.runways[chosen.runway].rank <= plan.runways[route.runway].rank
+    }
+  }
+}
+
+// Returns the index of the route to take, or none if the flight has to wait for another wind.
+// Between runways of the same rank, it takes the one that points most nearly into the wind.
+pub fn choose(plan: Plan, flight: Flight, wind: Wind) -> Size? {
+  claim if result is some(index) { is_best(plan, index, flight, wind) }
+  claim if result is none {
+    every route in plan.routes { not is_usable(plan, route, flight, wind) }
+  }
+
+  var best: Size? = none
+  for index, route in plan.routes {
+    if not is_usable(plan, route, flight, wind) { continue }
+    if best is some(rival) and order(plan, plan.routes[rival], wind) <= order(plan, route, wind) {
+      continue
+    }
+
+    best = index
+  }
+
+  best
+}
+
+fn order(plan: Plan, route: Route, wind: Wind) -> (Int, Int) {
+  runway = plan.runways[route.runway]
+  (runway.rank, wind.angle_off(runway.heading))
+}

@@ -1,0 +1,33 @@
+import ./samples { calm_plan, eastward, flight_at, heavy, island, westward, wind_from }
+
+fn runway_for(plan: Plan, flight: Flight, wind: Wind) -> Int? {
+  plan.routes[try choose(plan, flight, wind)].runway
+}
+
+test "the preferred runway is used right up to the tailwind limit, and no further" {
+  expect runway_for(calm_plan([]), flight_at(0), wind_from(270, each(0.0, 5.0))) == eastward
+  expect runway_for(calm_plan([]), flight_at(0), wind_from(270, 5.001)) == westward
+}
+
+test "only the part of a wind that's from behind counts" {
+  expect runway_for(calm_plan([]), flight_at(0), wind_from(330, 10.0)) == eastward
+  expect runway_for(calm_plan([]), flight_at(0), wind_from(329, 10.0)) == westward
+}
+
+test "a flight gets no runway if its only one has too much tailwind" {
+  expect runway_for(calm_plan([]), flight_at(0, destination: island), wind_from(270, 6.0)) is none
+}
+
+test "a preferred runway isn't given to an aircraft that it's too short for" {
+  var night = calm_plan([])
+  night.runways[eastward].length = 1500.0
+  expect runway_for(night, flight_at(0), wind_from(0, 0.0)) == eastward
+  expect runway_for(night, flight_at(0, heavy), wind_from(0, 0.0)) == westward
+}
+
+test "with no preference, a flight takes off into the wind, or else by the first route" {
+  var night = calm_plan([])
+  night.runways[westward].rank = night.runways[eastward].rank
+  expect runway_for(night, flight_at(0), wind_from(80, 2.0)) == eastward
+  expect runway_for(night, flight_at(0), wind_from(each(280, 0), 2.0)) == westward
+}
