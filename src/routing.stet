@@ -4,16 +4,19 @@ import ./plan { Flight, Plan, Route }
 import ./wind { Wind }
 
 // True if the flight may take this route in this wind. A runway's rank has no say in that.
-pub fn is_usable(plan: Plan, route: Route, flight: Flight, wind: Wind) -> Bool {
-  plan.serves(route, flight)
-    and wind.tailwind(plan.runways[route.runway].heading) <= plan.tailwind_limit
+pub spec fn is_allowed(plan: Plan, route: Route, flight: Flight, wind: Wind) -> Bool {
+  runway = plan.runways.get(route.runway) else return false
+  aircraft = plan.aircraft.get(flight.aircraft) else return false
+  route.destination == flight.destination
+    and aircraft.roll <= runway.length
+    and wind.tailwind(runway.heading) <= plan.tailwind_limit
 }
 
-// True if the route at this index is usable, and no usable one has a runway that's preferred to it.
+// True if the route at this index is allowed, and no allowed one has a runway that's preferred.
 pub spec fn is_best(plan: Plan, index: Int, flight: Flight, wind: Wind) -> Bool {
   chosen = plan.routes.get(index) else return false
-  is_usable(plan, chosen, flight, wind) and every route in plan.routes {
-    if is_usable(plan, route, flight, wind) {
+  is_allowed(plan, chosen, flight, wind) and every route in plan.routes {
+    if is_allowed(plan, route, flight, wind) {
       plan.runways[chosen.runway].rank <= plan.runways[route.runway].rank
     }
   }
@@ -24,7 +27,7 @@ pub spec fn is_best(plan: Plan, index: Int, flight: Flight, wind: Wind) -> Bool 
 pub fn choose(plan: Plan, flight: Flight, wind: Wind) -> Size? {
   claim if result is some(index) { is_best(plan, index, flight, wind) }
   claim if result is none {
-    every route in plan.routes { not is_usable(plan, route, flight, wind) }
+    every route in plan.routes { not is_allowed(plan, route, flight, wind) }
   }
 
   var best: Size? = none
@@ -38,6 +41,13 @@ pub fn choose(plan: Plan, flight: Flight, wind: Wind) -> Size? {
   }
 
   best
+}
+
+fn is_usable(plan: Plan, route: Route, flight: Flight, wind: Wind) -> Bool {
+  claim result == is_allowed(plan, route, flight, wind)
+
+  plan.serves(route, flight)
+    and wind.tailwind(plan.runways[route.runway].heading) <= plan.tailwind_limit
 }
 
 fn order(plan: Plan, route: Route, wind: Wind) -> (Int, Int) {

@@ -1,0 +1,154 @@
+// Decides when each flight leaves, and from which runway.
+//
+// Flights queue in the order of their scheduled times. At each second, the next to go is the first
+// one that's due and that the wind allows a runway, and it goes once the last departure is far
+// enough ahead. So a flight is only overtaken while the wind holds it.
+
+import ./plan { Plan }
+import ./routing
+import ./units { Second }
+import ./wind { Wind, is_in_force, is_timeline, report_at }
+
+// A flight that left. The flight, the runway and the route are positions in the plan's lists.
+pub data Departure {
+  flight: Size,
+  runway: Size,
+  route: Size,
+  // When its takeoff roll began.
+  second: Second,
+  // In knots, or 0 in a headwind.
+  tailwind: F64,
+}
+
+pub data Timetable {
+  // In order of time.
+  departures: List<Departure>,
+  // The flights that hadn't left when the night ended.
+  grounded: List<Size>,
+}
+
+// True if the flight left during the night, no earlier than scheduled, by the best route for the
+// wind at that second.
+pub spec fn is_cleared(plan: Plan, departure: Departure) -> Bool {
+  flight = plan.flights.get(departure.flight) else return false
+  route = plan.routes.get(departure.route) else return false
+  flight.scheduled <= departure.second < plan.seconds
+    and departure.runway == route.runway
+    and every at, wind in plan.winds {
+      if is_in_force(plan.winds, at, departure.second) {
+        routing.is_best(plan, departure.route, flight, wind)
+      }
+    }
+}
+
+// This doesn't go through `routing`, so that no change to how runways are chosen can loosen it.
+pub spec fn is_within_limit(plan: Plan, departure: Departure) -> Bool {
+  runway = plan.runways.get(departure.runway) else return false
+  every at, wind in plan.winds {
+    if is_in_force(plan.winds, at, departure.second) {
+      wind.tailwind(runway.heading) <= plan.tailwind_limit
+    }
+  }
+}
+
+pub spec fn is_spaced(plan: Plan, leader: Departure, follower: Departure) -> Bool {
+  flight = plan.flights.get(leader.flight) else return false
+  aircraft = plan.aircraft.get(flight.aircraft) else return false
+  gap = follower.second - leader.second
+  gap >= aircraft.spacing
+    and (follower.runway == leader.runway or gap >= plan.runway_change_spacing)
+}
+
+pub spec fn keeps_rules(plan: Plan, departures: [Departure]) -> Bool {
+  (every departure in departures {
+    is_cleared(plan, departure) and is_within_limit(plan, departure)
+  }) and every i in 1..departures.size { is_spaced(plan, departures[i - 1], departures[i]) }
+}
+
+// True if each of the plan's flights is in just one of the lists, just once.
+pub spec fn lists_each_once(plan: Plan, departures: [Departure], grounded: [Size]) -> Bool {
+  every flight in 0..plan.flights.size {
+    departures.count(each => each.flight == flight) + grounded.count(each => each == flight) == 1
+  }
+}
+
+pub fn sequence(plan: Plan) -> Timetable {
+  proved require is_timeline(plan.winds)
+  claim keeps_rules(plan, result.departures)
+  claim lists_each_once(plan, result.departures, result.grounded)
+
+  var queue = scheduled_order(plan), departures = List<Departure>(), now: Second = 0
+  while now < plan.seconds {
+    invariant keeps_rules(plan, departures)
+    invariant lists_each_once(plan, departures, queue)
+
+    report = report_at(plan.winds, now)
+
+    // Until the wind changes, the same flight stays next, so the seconds before it can go are
+    // skipped.
+    wind_changes = plan.winds.get(report + 1)?.since else plan.seconds
+    (place, departure) = next_to_go(plan, queue, plan.winds[report], now) else {
+      now = wind_changes
+      continue
+    }
+
+    earliest =
+      max(plan.flights[departure.flight].scheduled, clear_at(plan, departures, departure.runway))
+    if now < earliest {
+      now = min(earliest, wind_changes)
+      continue
+    }
+
+    departures.push(departure)
+    _ = queue.remove(place)
+  }
+
+  Timetable { departures, grounded: queue }
+}
+
+// Flights that are scheduled for the same second keep the plan's order.
+fn scheduled_order(plan: Plan) -> List<Size> {
+  claim every flight in 0..plan.flights.size { result.count(each => each == flight) == 1 }
+
+  var flights = List<Size>()
+  for next in 0..plan.flights.size {
+    invariant every flight in 0..plan.flights.size {
+      flights.count(each => each == flight) == Int(flight < next)
+    }
+
+    flights.push(next)
+  }
+
+  flights.sorted_by(flight => plan.flights[flight].scheduled)
+}
+
+// Returns the place of the first flight in the queue that this wind allows a runway, and how it
+// would depart if it went now.
+fn next_to_go(plan: Plan, queue: [Size], wind: Wind, now: Second) -> (Size, Departure)? {
+  claim if result is some((place, departure)) {
+    queue.get(place) == departure.flight
+      and departure.second == now
+      and plan.flights.get(departure.flight) is some(flight)
+      and routing.is_best(plan, departure.route, flight, wind)
+      and departure.runway == plan.routes[departure.route].runway
+      and plan.runways.get(departure.runway) is some(runway)
+      and wind.tailwind(runway.heading) <= plan.tailwind_limit
+  }
+
+  for place, flight in queue {
+    route = routing.choose(plan, plan.flights[flight], wind) else continue
+    runway = plan.routes[route].runway
+    tailwind = wind.tailwind(plan.runways[runway].heading)
+    return (place, Departure { flight, runway, route, second: now, tailwind })
+  }
+
+  none
+}
+
+// Returns the first second at which this runway may be used, after these departures.
+fn clear_at(plan: Plan, departures: [Departure], runway: Size) -> Second {
+  leader = departures.last() else return 0
+  behind_leader = plan.aircraft[plan.flights[leader.flight].aircraft].spacing
+  for_change = if runway == leader.runway { 0 } else { plan.runway_change_spacing }
+  leader.second + max(behind_leader, for_change)
+}

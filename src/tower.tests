@@ -1,0 +1,105 @@
+import random
+import ./plan { Flight, Route, Runway }
+import ./samples {
+  calm_plan, city, eastward, flight_at, heavy, island, jet, point, westward, wind_from,
+}
+
+// Each departure's flight, second and runway.
+fn board(plan: Plan) -> List<(Int, Int, Int)> {
+  plan.validate()
+  sequence(plan).departures.map(left => (Int(left.flight), Int(left.second), Int(left.runway)))
+}
+
+test "flights leave in scheduled order, each as far behind as its leader needs" {
+  night = calm_plan([flight_at(1000), flight_at(10, heavy), flight_at(10), flight_at(0)])
+  expect board(night)
+    == [(3, 0, eastward), (1, 60, eastward), (2, 180, eastward), (0, 1000, eastward)]
+}
+
+test "a delayed flight gets the runway for the wind that it leaves in" {
+  var night = calm_plan([flight_at(0), flight_at(0)])
+  night.winds.push(wind_from(270, 10.0, since: 60))
+  expect board(night) == [(0, 0, eastward), (1, 100, westward)]
+}
+
+test "a flight that the wind holds lets others by, and goes when it drops" {
+  var night = calm_plan([flight_at(0, jet, island), flight_at(30)])
+  night.winds = [wind_from(270, 10.0), wind_from(270, 4.0, since: 900)]
+  expect board(night) == [(1, 30, westward), (0, 900, eastward)]
+  expect sequence(night).departures.map(left => left.tailwind) == [0.0, 4.0]
+}
+
+test "a flight is grounded if the wind, the queue or its schedule keeps it past the night" {
+  var night = calm_plan([
+    flight_at(Int.max_value()),
+    flight_at(0, jet, island),
+    flight_at(3599),
+    flight_at(3599),
+  ])
+  night.winds = [wind_from(270, 10.0), wind_from(0, 0.0, since: Int.max_value())]
+  expect board(night) == [(2, 3599, westward)]
+  expect sequence(night).grounded == [1, 3, 0]
+}
+
+// A plain tower, which looks at every flight and every route at every second.
+fn model_board(plan: Plan) -> List<(Int, Int, Int)> {
+  var left = List<(Int, Int, Int)>()
+  for now in 0..plan.seconds {
+    wind = plan.winds.last_where(report => report.since <= now) else panic("no wind")
+    var options = List<(Int, Int, Int, Int)>()
+    for index, flight in plan.flights {
+      if flight.scheduled > now or left.any(gone => gone.0 == index) { continue }
+      for route in plan.routes {
+        runway = plan.runways[route.runway]
+        tailwind = -wind.speed * F64(wind.direction - runway.heading).to_radians().cos()
+        fits = plan.aircraft[flight.aircraft].roll <= runway.length
+        if route.destination == flight.destination
+            and fits
+            and tailwind <= plan.tailwind_limit + 1e-9 {
+          options.push((flight.scheduled, index, runway.rank, route.runway))
+        }
+      }
+    }
+
+    (_, flight, _, runway) = options.min() else continue
+    is_clear = left.all(((leader, second, used)) => {
+      now - second >= plan.aircraft[plan.flights[leader].aircraft].spacing
+        and (used == runway or now - second >= plan.runway_change_spacing)
+    })
+
+    if is_clear { left.push((flight, now, runway)) }
+  }
+
+  left
+}
+
+// A busy quarter of an hour in a shifting wind, with a third runway that's too short for a heavy.
+fn gusty_plan(seed: u32) -> Plan {
+  var rng = random.new(seed), night = calm_plan([])
+  night.seconds = 900
+  night.runways.push(Runway {
+    start: point(0.0, 0.0),
+    heading: 200,
+    length: 1500.0,
+    rank: 3 * rng.below(2),
+  })
+
+  night.routes.push(Route { runway: 2, destination: island, waypoints: [point(0.0, -9000.0)] })
+  for _ in 0..rng.below(12) {
+    night.flights.push(flight_at(20 * rng.below(50), rng.below(2), [city, island][rng.below(2)]))
+  }
+
+  var since = 0
+  night.winds.clear()
+  while since < 1000 {
+    night.winds.push(wind_from(10 * rng.below(37), F64(rng.below(20)), since))
+    since += 20 * (1 + rng.below(10)) - rng.below(2)
+  }
+
+  night
+}
+
+test "the tower agrees with one that tries every second" (seed: u32) {
+  night = gusty_plan(seed)
+  expect board(night) == model_board(night)
+}
