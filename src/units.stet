@@ -23,3 +23,6 @@ pub type Coordinate = F64 where -1e8 <= it <= 1e8
 
 // A place on a flat map.
 pub data Point { east: Coordinate, north: Coordinate }
+
+// Meters above the runways, or below them.
+pub type Height = F64 where -1e4 <= it <= 1e4
