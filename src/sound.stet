@@ -7,6 +7,15 @@ pub fn energy_of(level: F64) -> F64 { F64(10).pow(level / 10.0) }
 
 pub fn level_of(energy: F64) -> F64 { 10.0 * energy.log10() }
 
+// The steady level that has the same energy as these, which is known as Leq.
+pub fn average_level(levels: [F64]) -> F64 {
+  require not levels.is_empty()
+
+  var total = 0.0
+  for level in levels { total += energy_of(level) }
+  level_of(total / F64(levels.size))
+}
+
 // One row of an aircraft's noise table: its level at a straight-line distance.
 pub data NoiseRow { distance: Meters, level: Decibels }
 

@@ -31,3 +31,7 @@ test "rows that are as close as floats can be still give their levels" (
   expect curve.energy_at(near.distance) == energy_of(near.level)
   expect curve.energy_at(distance) == energy_of(level)
 }
+
+test "an average is of energy, so one loud second outweighs a quiet one" {
+  expect average_level([80.0, 20.0]).round_to(2) == 76.99
+}

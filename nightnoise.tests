@@ -1,0 +1,60 @@
+import ./src/samples { calm_plan, flight_at, heavy, island, jet, point, wind_from }
+import ./src/units { Coordinate }
+
+fn home_at(east: Coordinate) -> ListeningPoint {
+  ListeningPoint { place: point(east, 0.0), height: 0.0, background: 30.0 }
+}
+
+test "a change of wind moves the noise to the other side of town" {
+  var night = calm_plan([0, 600, 1200, 1800, 2400].map(second => flight_at(second)))
+  night.winds.push(wind_from(270, 12.0, since: 1000))
+  expect Night.fly(night).listen(home_at(5000.0), 60.0).exposure.events == 2
+  expect Night.fly(night).listen(home_at(-3000.0), 60.0).exposure.events == 3
+}
+
+test "a flyover peaks as the aircraft passes overhead" {
+  // The jet is 400 meters up after 60 seconds, which is 12 dB less than its 80 dB at 100 meters.
+  heard = Night.fly(calm_plan([flight_at(100)])).listen(home_at(5000.0), 60.0).exposure
+  expect (heard.peak.round_to(1), heard.peak_at) == (68.0, 160)
+}
+
+test "aircraft with no quiet second between them are one event" {
+  night = Night.fly(calm_plan([flight_at(0); 3]))
+  expect night.listen(home_at(5000.0), 60.0).exposure.events == 3
+  expect night.listen(home_at(5000.0), 45.0).exposure.events == 1
+}
+
+test "two aircraft can keep an event going where neither is loud by itself" {
+  home = home_at(5000.0)
+  expect Night.fly(calm_plan([flight_at(each(0, 60))])).levels(home)[90] < 52.0
+  expect Night.fly(calm_plan([flight_at(0), flight_at(60)])).listen(home, 52.0).exposure.events == 1
+}
+
+test "two nights with the same average can wake people once or three times" {
+  bunched = Night.fly(calm_plan([flight_at(0); 3])).listen(home_at(5000.0), 45.0)
+  spread = Night.fly(calm_plan([0, 1200, 2400].map(second => flight_at(second))))
+    .listen(home_at(5000.0), 45.0)
+  expect (bunched.average - spread.average).abs() < 1e-9
+  expect (bunched.exposure.events, spread.exposure.events) == (1, 3)
+}
+
+test "a grounded flight is listed, and makes no sound" {
+  var windy = calm_plan([flight_at(0, heavy, island)])
+  windy.winds = [wind_from(270, 12.0)]
+  night = Night.fly(windy)
+  expect night.departures().is_empty() and night.grounded() == [0]
+
+  report = night.listen(home_at(0.0), 31.0)
+  expect (report.average.round_to(6), report.exposure.peak) == (30.0, 30.0)
+  expect report.exposure.longest_quiet.map(rest => rest.seconds()) == 3600
+}
+
+test "a background at the threshold makes the whole night one event" (background: Decibels) {
+  home = ListeningPoint { ..home_at(5000.0), background }
+  heard = Night.fly(calm_plan([flight_at(100)])).listen(home, background).exposure
+  expect (heard.events, heard.loud_seconds) == (1, 3600)
+}
+
+test "a bad plan isn't flown" {
+  expect Night.fly(calm_plan([flight_at(0, jet, destination: 99)])) fails :no_route(0)
+}
