@@ -43,8 +43,68 @@ pub data PointReport {
 // Reports on one point, where a second is loud if its level is at or above the threshold.
 export fn Night.listen(self, point: ListeningPoint, threshold: Decibels) -> PointReport {
   claim result.exposure.accounts_for(@levels(point), threshold)
-  claim result.exposure.loud_seconds + result.exposure.quiet_seconds == @seconds()
+  claim result.exposure.is_whole_night(@seconds())
 
-  levels = @levels(point)
+  PointReport.of(@levels(point), threshold)
+}
+
+fn PointReport.of(levels: [F64], threshold: Decibels) -> PointReport {
   PointReport { average: average_level(levels), exposure: Exposure.of(levels, threshold) }
+}
+
+pub data NeighborhoodReport {
+  // At each second, the neighborhood has the level of its loudest point. So it's quiet only while
+  // all of its points are.
+  exposure: Exposure,
+  // In the order that the points were given.
+  points: List<PointReport>,
+}
+
+// Reports on the neighborhood that these points make up, and on each of them.
+export fn Night.survey(self, points: [ListeningPoint], threshold: Decibels) -> NeighborhoodReport {
+  require not points.is_empty(), "a neighborhood needs at least one listening point"
+
+  claim result.points.size == points.size
+  claim every report in result.points { report.exposure.is_whole_night(@seconds()) }
+  claim every at, report in result.points {
+    report.exposure.accounts_for(@levels(points[at]), threshold)
+  }
+
+  claim result.exposure.is_whole_night(@seconds())
+  claim every spell in result.exposure.spells {
+    every t in spell.start..spell.end {
+      spell.is_loud == any point in points { @levels(point)[t] >= threshold }
+    }
+  }
+
+  var loudest = List.filled(@seconds(), -F64.infinity()), reports = List<PointReport>()
+  for done, point in points {
+    invariant reports.size == done and loudest.size == @seconds()
+    invariant every report in reports { report.exposure.is_whole_night(@seconds()) }
+    invariant every at, report in reports {
+      report.exposure.accounts_for(@levels(points[at]), threshold)
+    }
+
+    invariant every level in loudest { not level.is_nan() }
+    invariant every t, level in loudest {
+      (level >= threshold) == any each in points[..done] { @levels(each)[t] >= threshold }
+    }
+
+    levels = @levels(point)
+    reports.push(PointReport.of(levels, threshold))
+    keep_louder(edit loudest, levels)
+  }
+
+  NeighborhoodReport { exposure: Exposure.of(loudest, threshold), points: reports }
+}
+
+fn keep_louder(edit loudest: [F64], levels: [F64]) {
+  require loudest.size == levels.size
+  claim every t, level in levels {
+    identical(loudest[t], if level > (old loudest)[t] { level } else { (old loudest)[t] })
+  }
+
+  for second, level in levels {
+    if level > loudest[second] { loudest[second] = level }
+  }
 }

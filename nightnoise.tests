@@ -58,3 +58,33 @@ test "a background at the threshold makes the whole night one event" (background
 test "a bad plan isn't flown" {
   expect Night.fly(calm_plan([flight_at(0, jet, destination: 99)])) fails :no_route(0)
 }
+
+test "an aircraft that crosses a neighborhood with no break in its noise is one event" {
+  report = Night.fly(calm_plan([flight_at(100)])).survey([home_at(4000.0), home_at(5500.0)], 60.0)
+  [near, far] = report.points.map(each => each.exposure) else panic("two points were given")
+  expect (near.events, far.events, report.exposure.events) == (1, 1, 1)
+  expect report.exposure.spells[1].start == near.spells[1].start
+  expect report.exposure.spells[1].end == far.spells[1].end
+  expect report.exposure.peak == near.peak
+}
+
+test "a neighborhood's quiet period can be shorter than that of any of its points" {
+  var night = calm_plan([flight_at(1000), flight_at(2400)])
+  night.winds.push(wind_from(270, 12.0, since: 2000))
+  report = Night.fly(night).survey([home_at(5000.0), home_at(-3000.0)], 60.0)
+
+  // Each point is within a kilometer of its jet from 51 to 68 seconds after the roll begins.
+  expect report.points.map(each => rest_of(each.exposure)) == [(1069, 3600), (0, 2451)]
+  expect rest_of(report.exposure) == (1069, 2451)
+}
+
+fn rest_of(heard: Exposure) -> (Int, Int) {
+  rest = heard.longest_quiet else panic("the whole night was loud")
+  (rest.start, rest.end)
+}
+
+test "more microphones don't make a neighborhood louder" {
+  night = Night.fly(calm_plan([flight_at(100)]))
+  expect night.survey([home_at(5000.0); 4], 60.0).exposure
+    == night.listen(home_at(5000.0), 60.0).exposure
+}

@@ -28,6 +28,18 @@ pub spec fn Exposure.accounts_for(self, levels: [F64], threshold: F64) -> Bool {
     and is_longest_quiet(@longest_quiet, @spells)
 }
 
+// True if loud and quiet spells take turns through the whole night, and the counts follow from
+// them.
+pub spec fn Exposure.is_whole_night(self, seconds: Int) -> Bool {
+  covers(@spells, seconds)
+    and (every spell in @spells { spell.start < spell.end <= seconds })
+    and (every i in 1..@spells.size { @spells[i].is_loud != @spells[i - 1].is_loud })
+    and @events == @spells.count(spell => spell.is_loud)
+    and @loud_seconds == @spells.sum(spell => if spell.is_loud { spell.seconds() } else { 0 })
+    and @loud_seconds + @quiet_seconds == seconds
+    and is_longest_quiet(@longest_quiet, @spells)
+}
+
 pub spec fn is_longest_quiet(found: Spell?, among: [Spell]) -> Bool {
   longest = found else return every spell in among { spell.is_loud }
   among.has(longest)
@@ -38,6 +50,7 @@ pub spec fn is_longest_quiet(found: Spell?, among: [Spell]) -> Bool {
 pub fn Exposure.of(levels: [F64], threshold: Decibels) -> Exposure {
   require not levels.is_empty()
   claim result.accounts_for(levels, threshold)
+  claim result.is_whole_night(levels.size)
   claim result.peak_at < levels.size and identical(result.peak, levels[result.peak_at])
   claim every level in levels { not level > result.peak }
 
