@@ -62,7 +62,7 @@ pub data NeighborhoodReport {
 
 // Reports on the neighborhood that these points make up, and on each of them.
 export fn Night.survey(self, points: [ListeningPoint], threshold: Decibels) -> NeighborhoodReport {
-  require not points.is_empty(), "a neighborhood needs at least one listening point"
+  require not points.is_empty()
 
   claim result.points.size == points.size
   claim every report in result.points { report.exposure.is_whole_night(@seconds()) }

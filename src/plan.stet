@@ -88,6 +88,9 @@ BadPlan is Shown {
   }
 }
 
+// Says what's wrong, in words for the person who wrote the plan.
+export fn BadPlan.message(self) -> Text { @text() }
+
 pub fn Plan.validate(self) fails BadPlan {
   claim if succeeds { is_timeline(@winds) }
 

@@ -1,0 +1,143 @@
+// Tests the built library as C++ sees it.
+
+#include <cmath>
+#include <thread>
+
+#include "check.hpp"
+#include "nightnoise.hpp"
+
+using namespace nightnoise;
+
+namespace {
+
+constexpr int64_t eastward = 0, westward = 1;
+constexpr int64_t city = 10, island = 20;
+constexpr ListeningPoint east_home = {.place = {5000, 0}, .height = 0, .background = 30};
+constexpr ListeningPoint west_home = {.place = {-3000, 0}, .height = 0, .background = 30};
+
+// An hour in which the tailwind on the preferred runway goes from the limit to just over it.
+Plan turning_wind() {
+  return {
+      .seconds = 3600,
+      .tailwind_limit = 5,
+      .runway_change_spacing = 100,
+      .runways = {{.start = {0, 0}, .heading = 90, .length = 2000, .rank = 1},
+                  {.start = {2000, 0}, .heading = 270, .length = 2000, .rank = 2}},
+      .routes = {{eastward, city, {{20000, 0}}},
+                 {westward, city, {{-18000, 0}}},
+                 {eastward, island, {{2000, 18000}}}},
+      .aircraft = {{.roll = 1000, .speed = 100, .climb_rate = 10, .spacing = 60,
+                    .noise = {{.distance = 100, .level = 80}}}},
+      .flights = {{.scheduled = 2400, .aircraft = 0, .destination = city},
+                  {.scheduled = 1000, .aircraft = 0, .destination = city},
+                  {.scheduled = 2100, .aircraft = 0, .destination = island}},
+      .winds = {{.since = 0, .direction = 270, .speed = 5},
+                {.since = 2000, .direction = 270, .speed = 5.1}},
+  };
+}
+
+// Returns the message of the Error that the call throws.
+template <class Call>
+std::string refusal(Call call) {
+  try {
+    call();
+  } catch (const Error &error) {
+    return error.what();
+  }
+  return "nothing was thrown";
+}
+
+bool mentions(const std::string &message, const char *word) {
+  return message.find(word) != std::string::npos;
+}
+
+void the_wind_chooses_the_runways() {
+  const Night night(turning_wind());
+  const auto left = night.departures();
+  CHECK(left.size() == 2);
+  CHECK(left[0].flight == 1 && left[0].second == 1000);
+  CHECK(left[0].runway == eastward && left[0].route == 0 && left[0].tailwind == 5);
+  CHECK(left[1].flight == 0 && left[1].second == 2400);
+  CHECK(left[1].runway == westward && left[1].route == 1 && left[1].tailwind == 0);
+  CHECK(night.grounded() == std::vector<int64_t>{2});
+}
+
+void a_point_hears_its_flyover() {
+  const Night night(turning_wind());
+  const Exposure heard = night.listen(east_home, 60).exposure;
+  CHECK(heard.events == 1 && heard.loud_seconds == 18 && heard.quiet_seconds == 3582);
+  CHECK(std::abs(heard.peak - 67.96) < 0.005 && heard.peak_at == 1060);
+
+  const auto levels = night.levels(east_home);
+  CHECK(levels.size() == 3600 && levels[0] == 30 && levels[1060] == heard.peak);
+}
+
+void a_neighborhood_rests_between_its_events() {
+  const auto report = Night(turning_wind()).survey({east_home, west_home}, 60);
+  CHECK(report.exposure.events == 2 && report.exposure.spells.size() == 5);
+  const Spell rest = report.exposure.longest_quiet.value();
+  CHECK(rest.start == 1069 && rest.end == 2451 && !rest.is_loud);
+  CHECK(report.points.size() == 2 && report.points[1].exposure.peak_at == 2460);
+}
+
+void a_night_can_be_all_quiet_or_all_loud() {
+  Plan plan = turning_wind();
+  plan.flights.clear();
+  const Night night(plan);
+  CHECK(night.departures().empty() && night.grounded().empty());
+  CHECK(std::abs(night.listen(east_home, 60).average - 30) < 1e-9);
+  CHECK(night.listen(east_home, 60).exposure.longest_quiet.value().end == night.seconds());
+  CHECK(!night.listen(east_home, 30).exposure.longest_quiet);
+}
+
+void a_bad_plan_throws() {
+  Plan plan = turning_wind();
+  const auto fly = [&] { Night night(plan); };
+  plan.flights[1].aircraft = 7;
+  CHECK(refusal(fly) == "flight 1 has an aircraft that isn't in the plan");
+
+  plan = turning_wind();
+  plan.tailwind_limit = NAN;
+  CHECK(mentions(refusal(fly), "Knots"));
+
+  plan = turning_wind();
+  plan.aircraft[0].noise[0].distance = 0;
+  CHECK(mentions(refusal(fly), "Meters"));
+
+  plan = turning_wind();
+  plan.seconds = 86401;
+  CHECK(mentions(refusal(fly), "Period"));
+}
+
+void a_bad_question_throws_and_leaves_the_night_usable() {
+  const Night night(turning_wind());
+  const ListeningPoint nowhere = {.place = {INFINITY, 0}, .height = 0, .background = 30};
+  CHECK(mentions(refusal([&] { night.levels(nowhere); }), "Coordinate"));
+  CHECK(mentions(refusal([&] { night.listen(east_home, NAN); }), "Decibels"));
+  CHECK(mentions(refusal([&] { night.survey({}, 60); }), "require not points.is_empty()"));
+  CHECK(night.listen(east_home, 60).exposure.events == 1);
+}
+
+void threads_can_share_a_night() {
+  const Night night(turning_wind());
+  std::vector<std::jthread> threads;
+  for (const ListeningPoint &home : {east_home, west_home, east_home, west_home}) {
+    threads.emplace_back([&night, home, alone = Night(turning_wind()).levels(home)] {
+      for (int round = 0; round < 200; round++) {
+        CHECK(night.levels(home) == alone);
+      }
+    });
+  }
+}
+
+}  // namespace
+
+int main() {
+  the_wind_chooses_the_runways();
+  a_point_hears_its_flyover();
+  a_neighborhood_rests_between_its_events();
+  a_night_can_be_all_quiet_or_all_loud();
+  a_bad_plan_throws();
+  a_bad_question_throws_and_leaves_the_night_usable();
+  threads_can_share_a_night();
+}

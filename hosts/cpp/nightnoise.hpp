@@ -1,0 +1,205 @@
+// The library for C++20, with vectors, destructors and exceptions in place of C's duties.
+// The generated nightnoise.h gives each field's meaning, unit and range.
+#pragma once
+
+#include <cstdint>
+#include <memory>
+#include <new>
+#include <optional>
+#include <stdexcept>
+#include <string>
+#include <vector>
+
+#include "nightnoise.h"
+
+namespace nightnoise {
+
+using Departure = nightnoise_Departure;
+using Flight = nightnoise_Flight;
+using ListeningPoint = nightnoise_ListeningPoint;
+using NoiseRow = nightnoise_NoiseRow;
+using Point = nightnoise_Point;
+using Runway = nightnoise_Runway;
+using Spell = nightnoise_Spell;
+using Wind = nightnoise_Wind;
+
+// A plan that can't be flown, or a number that's out of its range.
+struct Error : std::runtime_error {
+  using std::runtime_error::runtime_error;
+};
+
+// The C structs are hidden from other shared objects, so the types that hold them have to be too.
+#pragma GCC visibility push(hidden)
+
+struct Route {
+  int64_t runway = 0;
+  int64_t destination = 0;
+  std::vector<Point> waypoints;
+};
+
+struct Aircraft {
+  double roll = 0;
+  double speed = 0;
+  double climb_rate = 0;
+  int64_t spacing = 0;
+  std::vector<NoiseRow> noise;
+};
+
+struct Plan {
+  int64_t seconds = 0;
+  double tailwind_limit = 0;
+  int64_t runway_change_spacing = 0;
+  std::vector<Runway> runways;
+  std::vector<Route> routes;
+  std::vector<Aircraft> aircraft;
+  std::vector<Flight> flights;
+  std::vector<Wind> winds;
+};
+
+struct Exposure {
+  double peak;
+  int64_t peak_at;
+  int64_t events;
+  int64_t loud_seconds;
+  int64_t quiet_seconds;
+  std::optional<Spell> longest_quiet;
+  std::vector<Spell> spells;
+};
+
+struct PointReport {
+  double average;
+  Exposure exposure;
+};
+
+struct NeighborhoodReport {
+  Exposure exposure;
+  std::vector<PointReport> points;
+};
+
+namespace detail {
+
+// With a capacity of 0, the library only reads the items.
+template <class List, class Item>
+List lend(const std::vector<Item> &items) {
+  return {const_cast<Item *>(items.data()), items.size(), 0};
+}
+
+template <class List>
+auto to_vector(const List &list) {
+  return std::vector(list.data, list.data + list.size);
+}
+
+// Frees a value that the library made when the result goes out of scope.
+template <class Value>
+auto drop_later(Value &value, void (*drop)(Value *)) {
+  return std::unique_ptr<Value, void (*)(Value *)>(&value, drop);
+}
+
+inline void check(nightnoise_TryStatus status) {
+  if (status == nightnoise_OUT_OF_MEMORY) throw std::bad_alloc();
+  if (status != nightnoise_RETURNED) throw Error(nightnoise_stopped());
+}
+
+inline Exposure from_c(const nightnoise_Exposure &heard) {
+  std::optional<Spell> longest_quiet;
+  if (heard.longest_quiet.is_some) longest_quiet = heard.longest_quiet.value;
+  return {heard.peak,          heard.peak_at, heard.events,           heard.loud_seconds,
+          heard.quiet_seconds, longest_quiet, to_vector(heard.spells)};
+}
+
+inline PointReport from_c(const nightnoise_PointReport &report) {
+  return {report.average, from_c(report.exposure)};
+}
+
+inline nightnoise_Night fly(const Plan &plan) {
+  std::vector<nightnoise_Route> routes;
+  for (const Route &route : plan.routes) {
+    routes.push_back({.runway = route.runway,
+                      .destination = route.destination,
+                      .waypoints = lend<nightnoise_PointList>(route.waypoints)});
+  }
+
+  std::vector<nightnoise_Aircraft> aircraft;
+  for (const Aircraft &type : plan.aircraft) {
+    aircraft.push_back({.roll = type.roll,
+                        .speed = type.speed,
+                        .climb_rate = type.climb_rate,
+                        .spacing = type.spacing,
+                        .noise = lend<nightnoise_NoiseRowList>(type.noise)});
+  }
+
+  const nightnoise_Plan lent = {
+      .seconds = plan.seconds,
+      .tailwind_limit = plan.tailwind_limit,
+      .runway_change_spacing = plan.runway_change_spacing,
+      .runways = lend<nightnoise_RunwayList>(plan.runways),
+      .routes = lend<nightnoise_RouteList>(routes),
+      .aircraft = lend<nightnoise_AircraftList>(aircraft),
+      .flights = lend<nightnoise_FlightList>(plan.flights),
+      .winds = lend<nightnoise_WindList>(plan.winds),
+  };
+  nightnoise_NightOrBadPlan result;
+  check(nightnoise_try_Night_fly(nullptr, &lent, &result));
+  if (result.kind == nightnoise_NightOrBadPlan_ok) return result.ok;
+
+  nightnoise_Text message;
+  check(nightnoise_try_BadPlan_message(nullptr, &result.failed, &message));
+  const auto guard = drop_later(message, nightnoise_drop_Text);
+  throw Error(std::string(message.data, message.size));
+}
+
+}  // namespace detail
+
+// A night that has been flown. It doesn't need its plan afterward, and any number of threads may
+// use it at once. A call that throws leaves it as it was.
+class Night {
+ public:
+  explicit Night(const Plan &plan) : night_(detail::fly(plan)) {}
+  Night(const Night &) = delete;
+  Night &operator=(const Night &) = delete;
+  ~Night() { nightnoise_drop_Night(&night_); }
+
+  int64_t seconds() const { return nightnoise_Night_seconds(&night_); }
+
+  std::vector<Departure> departures() const {
+    return detail::to_vector(nightnoise_Night_departures(&night_));
+  }
+
+  std::vector<int64_t> grounded() const {
+    return detail::to_vector(nightnoise_Night_grounded(&night_));
+  }
+
+  std::vector<double> levels(const ListeningPoint &point) const {
+    nightnoise_F64List made;
+    detail::check(nightnoise_try_Night_levels(nullptr, &night_, &point, &made));
+    const auto guard = detail::drop_later(made, nightnoise_drop_F64List);
+    return detail::to_vector(made);
+  }
+
+  PointReport listen(const ListeningPoint &point, double threshold) const {
+    nightnoise_PointReport made;
+    detail::check(nightnoise_try_Night_listen(nullptr, &night_, &point, threshold, &made));
+    const auto guard = detail::drop_later(made, nightnoise_drop_PointReport);
+    return detail::from_c(made);
+  }
+
+  NeighborhoodReport survey(const std::vector<ListeningPoint> &points, double threshold) const {
+    const nightnoise_ListeningPointSlice lent = {points.data(), points.size()};
+    nightnoise_NeighborhoodReport made;
+    detail::check(nightnoise_try_Night_survey(nullptr, &night_, lent, threshold, &made));
+    const auto guard = detail::drop_later(made, nightnoise_drop_NeighborhoodReport);
+
+    NeighborhoodReport report = {detail::from_c(made.exposure), {}};
+    for (size_t i = 0; i < made.points.size; i++) {
+      report.points.push_back(detail::from_c(made.points.data[i]));
+    }
+    return report;
+  }
+
+ private:
+  nightnoise_Night night_;
+};
+
+#pragma GCC visibility pop
+
+}  // namespace nightnoise
