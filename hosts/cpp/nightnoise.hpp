@@ -10,6 +10,10 @@
 #include <string>
 #include <vector>
 
+// Without this the C structs have hidden visibility, and gcc warns about each type that holds one.
+#ifndef STET_HIDES_NOTHING
+#define STET_HIDES_NOTHING
+#endif
 #include "nightnoise.h"
 
 namespace nightnoise {
@@ -27,9 +31,6 @@ using Wind = nightnoise_Wind;
 struct Error : std::runtime_error {
   using std::runtime_error::runtime_error;
 };
-
-// The C structs are hidden from other shared objects, so the types that hold them have to be too.
-#pragma GCC visibility push(hidden)
 
 struct Route {
   int64_t runway = 0;
@@ -199,7 +200,5 @@ class Night {
  private:
   nightnoise_Night night_;
 };
-
-#pragma GCC visibility pop
 
 }  // namespace nightnoise

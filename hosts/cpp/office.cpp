@@ -1,0 +1,65 @@
+// The airport office's morning report on the night in town.hpp.
+
+#include <algorithm>
+#include <cinttypes>
+#include <cstdio>
+
+#include "town.hpp"
+
+using namespace nightnoise;
+
+namespace {
+
+std::string two_digits(int64_t number) { return (number < 10 ? "0" : "") + std::to_string(number); }
+
+std::string clock_time(int64_t second) {
+  return two_digits((town::first_hour + second / 3600) % 24) + ":" + two_digits(second / 60 % 60) +
+         ":" + two_digits(second % 60);
+}
+
+std::string describe(const Flight &flight) {
+  return town::aircraft_names[flight.aircraft] + " to the " +
+         town::destination_names[flight.destination];
+}
+
+std::string describe(const std::optional<Spell> &rest) {
+  if (!rest) return "none";
+  const int64_t minutes = (rest->end - rest->start) / 60;
+  return std::to_string(minutes / 60) + "h" + two_digits(minutes % 60) + " from " +
+         clock_time(rest->start);
+}
+
+void print_departures(const Plan &plan, const Night &night) {
+  std::puts("Due       Left      Runway  Tailwind  Flight");
+  for (const Departure &left : night.departures()) {
+    const Flight &flight = plan.flights[left.flight];
+    std::printf("%s  %s  %-6s  %5.1f kt  %s\n", clock_time(flight.scheduled).c_str(),
+                clock_time(left.second).c_str(), town::runway_names[left.runway].c_str(),
+                left.tailwind, describe(flight).c_str());
+  }
+  for (const int64_t index : night.grounded()) {
+    const Flight &flight = plan.flights[index];
+    std::printf("%s  %-26s  %s\n", clock_time(flight.scheduled).c_str(), "still on the ground",
+                describe(flight).c_str());
+  }
+}
+
+void print_neighborhoods(const Night &night) {
+  std::puts("\nNeighborhood  Events   Loud   Peak  Worst average  Longest quiet");
+  for (const auto &[name, points] : town::neighborhoods) {
+    const auto [heard, reports] = night.survey(points, town::loud);
+    const double average = std::ranges::max(reports, {}, &PointReport::average).average;
+    std::printf("%-12s  %6" PRId64 "  %3" PRId64 " s  %2.0f dB  %10.0f dB  %s\n", name.c_str(),
+                heard.events, heard.loud_seconds, heard.peak, average,
+                describe(heard.longest_quiet).c_str());
+  }
+}
+
+}  // namespace
+
+int main() {
+  const Plan plan = town::plan();
+  const Night night(plan);
+  print_departures(plan, night);
+  print_neighborhoods(night);
+}

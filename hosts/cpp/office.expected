@@ -1,0 +1,25 @@
+Due       Left      Runway  Tailwind  Flight
+23:05:00  23:05:00  09        0.0 kt  jet to the capital
+23:05:00  23:06:30  09        0.0 kt  jet to the coast
+23:40:00  23:40:00  09        0.0 kt  turboprop to the islands
+00:20:00  00:20:00  09        4.0 kt  freighter to the capital
+01:15:00  01:15:00  27        0.0 kt  freighter to the coast
+01:15:00  01:17:30  27        0.0 kt  jet to the capital
+02:10:00  02:10:00  20        0.0 kt  turboprop to the coast
+02:45:00  02:45:00  27        0.0 kt  freighter to the capital
+04:20:00  04:20:00  27        0.0 kt  freighter to the coast
+05:28:00  05:28:00  27        0.0 kt  jet to the capital
+03:30:00  05:33:00  09        3.5 kt  turboprop to the islands
+06:00:00  06:00:00  09        3.5 kt  jet to the coast
+06:00:00  06:01:30  09        3.5 kt  jet to the capital
+06:00:00  06:03:00  09        3.5 kt  turboprop to the coast
+06:35:00  06:35:00  09        3.5 kt  jet to the islands
+06:58:00  06:58:00  09        3.5 kt  freighter to the coast
+06:59:00  still on the ground         jet to the capital
+
+Neighborhood  Events   Loud   Peak  Worst average  Longest quiet
+Old Town           5  330 s  84 dB          54 dB  2h16 from 23:00:00
+Weavers Hill       3   78 s  74 dB          43 dB  2h42 from 02:48:09
+Southgate          1   26 s  70 dB          40 dB  4h48 from 02:11:40
+Marsh End          5   62 s  63 dB          39 dB  6h52 from 23:09:10
+Northfield         0    0 s  49 dB          35 dB  8h00 from 23:00:00
