@@ -55,6 +55,39 @@ void print_neighborhoods(const Night &night) {
   }
 }
 
+// People who have just been woken give the time only roughly.
+constexpr int64_t leeway = 5 * 60;
+
+void print_complaints(const Night &night) {
+  std::puts("\nComplaints");
+  for (const auto &[address, home, second] : town::complaints) {
+    std::printf("%s  %s\n", clock_time(second).c_str(), address.c_str());
+
+    const std::vector<double> levels = night.levels(home);
+    const Exposure heard = night.listen(home, town::loud).exposure;
+    bool is_explained = false;
+    for (const auto &[start, end, is_loud] : heard.spells) {
+      if (!is_loud || end <= second - leeway || start > second + leeway) continue;
+      is_explained = true;
+      std::printf("          loud for %" PRId64 " s from %s, up to %.0f dB\n", end - start,
+                  clock_time(start).c_str(),
+                  *std::max_element(levels.begin() + start, levels.begin() + end));
+    }
+    if (!is_explained) std::puts("          no departure was loud there at about that time");
+  }
+}
+
+void print_map(const Night &night) {
+  std::puts("\nLoud events, over 32 km from west to east (# is ten or more)");
+  for (int north = 9000; north >= -8000; north -= 1000) {
+    for (int east = -16000; east <= 16000; east += 500) {
+      const int64_t events = night.listen(town::bedroom(east, north), town::loud).exposure.events;
+      std::putchar(events < 10 ? ".123456789"[events] : '#');
+    }
+    std::putchar('\n');
+  }
+}
+
 }  // namespace
 
 int main() {
@@ -62,4 +95,6 @@ int main() {
   const Night night(plan);
   print_departures(plan, night);
   print_neighborhoods(night);
+  print_complaints(night);
+  print_map(night);
 }

@@ -23,3 +23,32 @@ Weavers Hill       3   78 s  74 dB          43 dB  2h42 from 02:48:09
 Southgate          1   26 s  70 dB          40 dB  4h48 from 02:11:40
 Marsh End          5   62 s  63 dB          39 dB  6h52 from 23:09:10
 Northfield         0    0 s  49 dB          35 dB  8h00 from 23:00:00
+
+Complaints
+01:15:00  4 Bell Lane
+          loud for 49 s from 01:16:19, up to 84 dB
+          loud for 34 s from 01:18:53, up to 72 dB
+02:50:00  19 Loom Street
+          loud for 45 s from 02:47:25, up to 73 dB
+03:45:00  2 Orchard Way
+          no departure was loud there at about that time
+
+Loud events, over 32 km from west to east (# is ten or more)
+....11111111................................1111111..............
+.....11111111..............................11111111..............
+......111111111............................11111111..............
+.......111111111...........................11133111..............
+........111111111..........................11333111..............
+.........111333111........................111333311..............
+..........1113333111......................213333311..............
+...........1113333353333333555555555552232244433311..............
+............113355555555577#############777777553211.............
+.............1333555555557####################87741111111........
+............222223335555577#############777775555433.............
+...........2222222222353333556666555552222221113222222...........
+...........222222224........1111....................222..........
+...........22222222.........111..................................
+...........22222222.........111..................................
+...........22222222.........111..................................
+...........2222222...........11..................................
+..........22222222...........11..................................

@@ -79,4 +79,16 @@ inline const std::vector<Neighborhood> neighborhoods = {
     {"Northfield", {bedroom(-500, 4500), bedroom(1000, 5200)}},
 };
 
+struct Complaint {
+  std::string address;
+  ListeningPoint home;
+  int64_t second;
+};
+
+inline const std::vector<Complaint> complaints = {
+    {"4 Bell Lane", bedroom(-5200, 200), at(1, 15)},
+    {"19 Loom Street", bedroom(-9000, 4000), at(2, 50)},
+    {"2 Orchard Way", bedroom(300, 4800), at(3, 45)},
+};
+
 }  // namespace town
