@@ -18,9 +18,12 @@ pub data Exposure {
   spells: List<Spell>,
 }
 
-// True if the counts and the spells are those of these levels.
+// True if the peak, the counts and the spells are those of these levels.
 pub spec fn Exposure.accounts_for(self, levels: [F64], threshold: F64) -> Bool {
-  covers(@spells, levels.size)
+  @peak_at < levels.size
+    and identical(@peak, levels[@peak_at])
+    and (every level in levels { not level > @peak })
+    and covers(@spells, levels.size)
     and (every spell in @spells { is_whole_spell(spell, levels, threshold) })
     and @events == onsets(levels, threshold, levels.size)
     and @loud_seconds == levels.count(level => level >= threshold)
@@ -51,8 +54,6 @@ pub fn Exposure.of(levels: [F64], threshold: Decibels) -> Exposure {
   require not levels.is_empty()
   claim result.accounts_for(levels, threshold)
   claim result.is_whole_night(levels.size)
-  claim result.peak_at < levels.size and identical(result.peak, levels[result.peak_at])
-  claim every level in levels { not level > result.peak }
 
   all = split(levels, threshold)
   peak_at = loudest_second(levels)
