@@ -79,12 +79,6 @@ export fn Night.survey(self, points: [ListeningPoint], threshold: Decibels) -> N
 
   var loudest = List.filled(@seconds(), -F64.infinity()), reports = List<PointReport>()
   for done, point in points {
-    invariant reports.size == done and loudest.size == @seconds()
-    invariant every report in reports { report.exposure.is_whole_night(@seconds()) }
-    invariant every at, report in reports {
-      report.exposure.accounts_for(@levels(points[at]), threshold)
-    }
-
     invariant every level in loudest { not level.is_nan() }
     invariant every t, level in loudest {
       (level >= threshold) == any each in points[..done] { @levels(each)[t] >= threshold }

@@ -75,9 +75,6 @@ fn loudest_second(levels: [F64]) -> Second {
 
   var loudest = 0
   for second, level in levels {
-    invariant 0 <= loudest < levels.size
-    invariant every t in 0..second { not levels[t] > levels[loudest] }
-
     if level > levels[loudest] { loudest = second }
   }
 
@@ -100,9 +97,6 @@ proof fn seconds_add_up(all: [Spell], levels: [F64], threshold: F64, end: Int) {
 
   if all.last() is some(last) {
     seconds_add_up(all[..all.size - 1], levels, threshold, last.start)
-    prove levels[last.start..end].count(level => level >= threshold)
-      == if last.is_loud { last.seconds() } else { 0 }
-    prove identical(levels[..end], levels[..last.start] + levels[last.start..end])
   }
 }
 
@@ -115,7 +109,6 @@ pub proof fn no_longer_rest(heard: Exposure, levels: [F64], threshold: F64, from
   in_some_spell(heard.spells, levels.size, from)
   if heard.spells.first_where(spell => spell.start <= from < spell.end) is some(around) {
     prove is_whole_spell(around, levels, threshold)
-    prove not around.is_loud and to <= around.end
   }
 }
 

@@ -122,10 +122,6 @@ fn validate_winds(winds: [Wind]) fails BadPlan {
 
   if winds.is_empty() or winds[0].since != 0 { fail :no_wind_at_start }
   for at in 1..winds.size {
-    invariant every j in 0..at {
-      every i in 0..j { winds[i].since < winds[j].since }
-    }
-
     if winds[at].since <= winds[at - 1].since { fail :wind_out_of_order(at) }
   }
 }

@@ -38,8 +38,6 @@ pub fn split(levels: [F64], threshold: Decibels) -> List<Spell> {
 
   var spells = List<Spell>(), start = 0
   while start < levels.size {
-    invariant 0 <= start <= levels.size and covers(spells, start)
-    invariant every spell in spells { is_whole_spell(spell, levels, threshold) }
     invariant spells.count(spell => spell.is_loud) == onsets(levels, threshold, start)
     invariant if 0 < start < levels.size {
       (levels[start - 1] >= threshold) != (levels[start] >= threshold)
@@ -48,8 +46,9 @@ pub fn split(levels: [F64], threshold: Decibels) -> List<Spell> {
     is_loud = levels[start] >= threshold
     var end = start + 1
     while end < levels.size and (levels[end] >= threshold) == is_loud {
-      invariant start < end <= levels.size
       invariant every t in start..end { (levels[t] >= threshold) == is_loud }
+
+      // Only a spell's first second can be an onset, however long it goes on.
       invariant onsets(levels, threshold, end) == onsets(levels, threshold, start) + Int(is_loud)
 
       end += 1

@@ -80,6 +80,8 @@ pub fn sequence(plan: Plan) -> Timetable {
   var queue = scheduled_order(plan), departures = List<Departure>(), now: Second = 0
   while now < plan.seconds {
     invariant keeps_rules(plan, departures)
+
+    // A flight only leaves the queue by departing, so what's left at the end is what's grounded.
     invariant lists_each_once(plan, departures, queue)
 
     report = report_at(plan.winds, now)
