@@ -15,3 +15,15 @@
 6. A neighborhood's longest quiet period is quiet at all of its points, and there's no longer one.
 
 ## Other rules
+- A tailwind exactly at the limit is allowed. Crosswind has no limit.
+- Between allowed runways of the same rank, a flight takes the one that points most nearly into the wind, and then the one whose route is listed first.
+- Flights go in scheduled order, and ties in the plan's order. A flight is only overtaken while the wind leaves it no runway.
+- A flight waits out `runway_change_spacing` for its best runway, even if the runway in use is still allowed.
+- A flight that's scheduled after the night's end is listed as grounded. One that no route could serve in any wind makes the plan invalid.
+- The sky is empty when the night begins, and sound after its end isn't counted.
+- The wind only chooses runways. It doesn't bend a track, change a climb or carry sound.
+- An aircraft speeds up evenly to liftoff, then keeps its speed and rate of climb, and turns at once at each waypoint.
+- A noise table is interpolated in decibels against the logarithm of distance. Nearer than its first row the level is that row's, and beyond its last it falls 6 dB for each doubling.
+- Sound is sampled once a second, from where the aircraft is then. It takes no time to arrive, and nothing shields or reflects it.
+- Every level includes the point's background, so a background at the threshold makes the whole night one event.
+- The quiet before the first event and after the last counts as a quiet period. Of equal peaks or quiet periods, the earliest is reported.

@@ -1,3 +1,101 @@
 # nightnoise
 
-A library for C++ that flies a night's departures over a town, and reports how often each neighborhood is disturbed.
+A library for C++ that flies a night's departures over a town, and reports how often each neighborhood is disturbed. You supply runways, routes, aircraft noise tables, a schedule and the wind. It chooses runways, spaces the departures, climbs each aircraft along its route and adds up the sound at your listening points. You get peaks, averages, loud events and the quiet periods between them.
+
+It's a simple model for comparing one night's plan with another, and not a certified noise calculation. NOTES.md has its assumptions.
+
+## Build it
+
+You need Stet, make, and g++ with C++20.
+
+```sh
+stet release nightnoise.stet --lib c -o dist/c
+make
+dist/office
+```
+
+`dist/office` is an airport office's morning report on an invented town. It lists the departures, looks up complaints, draws a map of loud events, and prints this:
+
+```text
+Neighborhood  Events   Loud   Peak  Worst average  Longest quiet
+Old Town           5  330 s  84 dB          54 dB  2h16 from 23:00:00
+Weavers Hill       3   78 s  74 dB          43 dB  2h42 from 02:48:09
+Southgate          1   26 s  70 dB          40 dB  4h48 from 02:11:40
+Marsh End          5   62 s  63 dB          39 dB  6h52 from 23:09:10
+Northfield         0    0 s  49 dB          35 dB  8h00 from 23:00:00
+```
+
+## Call it
+
+Distances are in meters, an aircraft's speeds in meters a second, wind in knots, levels in A-weighted decibels, and times in seconds since the night began. A plan's parts refer to each other by index.
+
+```cpp
+#include <iostream>
+
+#include "nightnoise.hpp"
+
+int main() {
+  const nightnoise::Plan plan = {
+      .seconds = 8 * 3600,
+      .tailwind_limit = 5,
+      .runway_change_spacing = 300,
+      // The lowest rank is preferred.
+      .runways = {{.start = {0, 0}, .heading = 90, .length = 2500, .rank = 1},
+                  {.start = {2500, 0}, .heading = 270, .length = 2500, .rank = 2}},
+      // An aircraft isn't heard after its last waypoint, so put that well beyond the town.
+      .routes = {{.runway = 0, .destination = 1, .waypoints = {{40000, 0}}},
+                 {.runway = 1, .destination = 1, .waypoints = {{-40000, 0}}}},
+      .aircraft = {{.roll = 1800, .speed = 85, .climb_rate = 11, .spacing = 90,
+                    .noise = {{60, 99}, {300, 82}, {1200, 64}, {15000, 20}}}},
+      .flights = {{.scheduled = 600, .aircraft = 0, .destination = 1},
+                  {.scheduled = 9000, .aircraft = 0, .destination = 1}},
+      .winds = {{.since = 0, .direction = 90, .speed = 4},
+                {.since = 7200, .direction = 270, .speed = 12}},
+  };
+  const nightnoise::Night night(plan);
+
+  const std::vector<nightnoise::ListeningPoint> west_end = {
+      {.place = {-3000, 200}, .height = 4, .background = 32},
+      {.place = {-4000, -300}, .height = 4, .background = 32}};
+  const nightnoise::Exposure heard = night.survey(west_end, 60).exposure;
+  std::cout << "events: " << heard.events << "\n";
+  if (const auto rest = heard.longest_quiet) {
+    std::cout << "longest quiet: " << (rest->end - rest->start) / 60 << " minutes\n";
+  }
+}
+```
+
+Save that as example.cpp, and run:
+
+```sh
+g++ -std=c++20 -iquote hosts/cpp -iquote dist/c example.cpp dist/*.o dist/c/libnightnoise.a -pthread -o dist/example
+dist/example
+```
+
+| A `Night` has | Which returns |
+|-|-|
+| `departures()` | Each flight that left, with its second, runway, route and tailwind |
+| `grounded()` | The flights that hadn't left by morning |
+| `levels(point)` | The level at each second |
+| `listen(point, threshold)` | A point's average, peak, count of events, loud and quiet seconds, longest quiet period, and every loud and quiet spell |
+| `survey(points, threshold)` | That for each point, and all but the average for the neighborhood, which is quiet only while all its points are |
+
+A second is loud if its level is at or above the threshold. A bad plan, or a number that's out of range, throws `nightnoise::Error`. dist/c/nightnoise.h describes each field and its range. A night may last up to 24 hours, and threads may share one. A point takes about 0.5 ms in the sample town, and 8 ms for a full day of heavy traffic.
+
+## What's proved
+
+- No departure has more tailwind than the limit, by the wind report in force as its roll begins. A wind from straight behind counts in full, and one from ahead or abeam not at all. How much an oblique tailwind counts for is only tested, for every direction and heading.
+- Each departure takes the most preferred runway that's within the limit, is long enough and has a route to its destination.
+- No flight leaves before its time, after the night, or too soon behind the one ahead. Each is listed exactly once, as departed or as grounded.
+- Given a point's levels, each unbroken loud spell is exactly one event, loud and quiet seconds add up to the whole night, the peak is the highest level, and no quiet stretch is longer than the one that's reported.
+- A neighborhood is loud exactly when one of its points is, and its events, seconds and longest quiet period follow the same rules.
+
+## What's only tested
+
+- That a flight leaves as soon as the rules allow and in its turn, and isn't grounded needlessly. This is compared with a tower that tries every second.
+- The levels themselves: the climb, reading the noise tables, and adding overlapping aircraft as energy. These are compared with worked examples and a separate formula.
+- Averages, a neighborhood's peak, the tailwind figure that's reported, and how ties are broken.
+- Which plans are accepted, and that an accepted one runs without a panic.
+- Everything in hosts/cpp/, which has the C++ header, the office and their tests.
+
+Each number's range is checked at run time, as it comes in.

@@ -22,7 +22,7 @@ Plan empty_day() {
 // Ninety types of aircraft, and a wind that goes round the compass.
 void a_full_day_at_500_points() {
   Plan plan = empty_day();
-  while (plan.aircraft.size() < 90) plan.aircraft.push_back(plan.aircraft[plan.aircraft.size() % 3]);
+  for (int i = 3; i < 90; i++) plan.aircraft.push_back(plan.aircraft[i % 3]);
   for (int64_t minute = 0; minute < 1440; minute++) {
     plan.winds.push_back({minute * 60, minute % 360, 12});
     plan.flights.push_back({minute * 60, minute % 90, minute / 7 % 3});
