@@ -1,5 +1,7 @@
+import ./src/plan { Aircraft, Route, Runway }
+import ./src/sound { NoiseRow }
 import ./src/samples { calm_plan, flight_at, heavy, island, jet, point, wind_from }
-import ./src/units { Coordinate }
+import ./src/units { Coordinate, Point }
 
 fn home_at(east: Coordinate) -> ListeningPoint {
   ListeningPoint { place: point(east, 0.0), height: 0.0, background: 30.0 }
@@ -87,4 +89,31 @@ test "more microphones don't make a neighborhood louder" {
   night = Night.fly(calm_plan([flight_at(100)]))
   expect night.survey([home_at(5000.0); 4], 60.0).exposure
     == night.listen(home_at(5000.0), 60.0).exposure
+}
+
+type OddSetting {
+  aircraft: Aircraft,
+  row: NoiseRow,
+  runway: Runway,
+  waypoint: Point,
+  home: ListeningPoint,
+}
+
+test "any numbers in range give levels between the background and the table's loudest" (
+  odd: OddSetting,
+) {
+  var noise = (odd.aircraft.noise + [odd.row]).sorted_by(row => row.distance)
+  noise.dedup_by(row => row.distance)
+
+  var night = calm_plan([flight_at(0, destination: island)])
+  night.seconds = 100
+  night.aircraft = [Aircraft { ..odd.aircraft, noise }]
+  night.runways = [Runway { ..odd.runway, length: max(odd.runway.length, odd.aircraft.roll) }]
+  night.routes = [Route { runway: 0, destination: island, waypoints: [odd.waypoint] }]
+
+  // Two sounds together are at most 3.01 dB above the louder.
+  for level in Night.fly(night).levels(odd.home) {
+    expect level >= odd.home.background
+    expect noise.any(row => level <= max(row.level, odd.home.background) + 3.02)
+  }
 }
