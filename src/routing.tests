@@ -14,6 +14,12 @@ test "only the part of a wind that's from behind counts" {
   expect runway_for(calm_plan([]), flight_at(0), wind_from(329, 10.0)) == westward
 }
 
+test "a fraction of a knot in an oblique wind can close a runway" {
+  // At 45 degrees off the tail, the limit of 5 knots is reached at 7.071.
+  expect runway_for(calm_plan([]), flight_at(0), wind_from(315, 7.07)) == eastward
+  expect runway_for(calm_plan([]), flight_at(0), wind_from(315, each(7.08, 7.9))) == westward
+}
+
 test "a flight gets no runway if its only one has too much tailwind" {
   expect runway_for(calm_plan([]), flight_at(0, destination: island), wind_from(270, 6.0)) is none
 }

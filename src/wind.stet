@@ -21,15 +21,35 @@ pub fn Wind.tailwind(self, heading: Bearing) -> F64 {
   claim if (@direction - heading).abs() == 180 { result == @speed }
   claim if not 90 < (@direction - heading).abs() < 270 { result == 0.0 }
 
+  // Every claim about the tailwind limit calls this function, so they all rest on this one.
+  spec share = textbook_shares[(@direction - heading).abs()]
+  claim (result - @speed * share).abs() <= 1e-11
+
+  spec off_the_tail = 180 - @angle_off(heading)
+  prove 0.0 <= share <= 1.0
+  prove if off_the_tail >= 90 { share <= 2e-15 }
+  prove if off_the_tail == 60 { (share - 0.5).abs() <= 2e-15 }
+  prove if off_the_tail == 0 { share == 1.0 }
+  prove if off_the_tail < 90 { 0.0 <= cosines[off_the_tail] <= 1.0 }
+  prove if off_the_tail < 90 { (cosines[off_the_tail] - share).abs() <= 2e-15 }
+
   // The cosines that are round numbers are written out, so that rounding can't close a runway whose
   // tailwind is exactly at the limit.
   match @angle_off(heading) {
     0..=90 => 0.0
     120 => @speed / 2.0
     180 => @speed
-    angle => @speed * F64(180 - angle).to_radians().cos()
+    angle => @speed * cosines[180 - angle]
   }
 }
+
+// By the degree. The prover can look through a table, but it can't follow a call of `cos`.
+const cosines: List<F64> = List.filled_by(90, degrees => F64(degrees).to_radians().cos())
+
+// How much of a wind is tailwind, for each difference between its direction and the heading. The
+// code is checked against this, so only claims may use it.
+const textbook_shares: List<F64> =
+  List.filled_by(361, apart => max(-F64(apart).to_radians().cos(), 0.0))
 
 // True if every second from 0 on has exactly one report in force.
 pub spec fn is_timeline(reports: [Wind]) -> Bool {

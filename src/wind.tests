@@ -10,13 +10,14 @@ test "a wind 60 degrees off the tail counts for exactly half" {
 }
 
 test "for every direction and heading, the tailwind is the air's velocity along the runway" {
+  speed = each(0.3, 7.9, 20.0)
   for direction in 0..=360 {
     from = F64(direction).to_radians()
-    (air_east, air_north) = (-20.0 * from.sin(), -20.0 * from.cos())
+    (air_east, air_north) = (-speed * from.sin(), -speed * from.cos())
     for heading in 0..=360 {
       along =
         air_east * F64(heading).to_radians().sin() + air_north * F64(heading).to_radians().cos()
-      expect (blowing(direction, 20.0).tailwind(heading) - max(along, 0.0)).abs() < 1e-12
+      expect (blowing(direction, speed).tailwind(heading) - max(along, 0.0)).abs() < 1e-12
     }
   }
 }
