@@ -1,6 +1,6 @@
 // Chooses a flight's runway, and so its route, for the wind that's blowing.
 
-import ./plan { Flight, Plan, Route }
+import ./plan { Flight, Plan, Route, Runway }
 import ./wind { Wind }
 
 // True if the flight may take this route in this wind. A runway's rank has no say in that.
@@ -12,14 +12,22 @@ pub spec fn is_allowed(plan: Plan, route: Route, flight: Flight, wind: Wind) -> 
     and wind.tailwind(runway.heading) <= plan.tailwind_limit
 }
 
-// True if the route at this index is allowed, and no allowed one has a runway that's preferred.
+// True if the route at this index is allowed, and is preferred to every other that is.
 pub spec fn is_best(plan: Plan, index: Int, flight: Flight, wind: Wind) -> Bool {
   chosen = plan.routes.get(index) else return false
-  is_allowed(plan, chosen, flight, wind) and every route in plan.routes {
+  is_allowed(plan, chosen, flight, wind) and every other, route in plan.routes {
     if is_allowed(plan, route, flight, wind) {
-      plan.runways[chosen.runway].rank <= plan.runways[route.runway].rank
+      is_preferred(plan.runways[chosen.runway], plan.runways[route.runway], wind, index <= other)
     }
   }
+}
+
+// Rank decides, then which runway points most nearly into the wind, and then the routes' order.
+spec fn is_preferred(runway: Runway, rival: Runway, wind: Wind, is_listed_first: Bool) -> Bool {
+  if runway.rank != rival.rank { return runway.rank < rival.rank }
+
+  (angle, rival_angle) = (wind.angle_off(runway.heading), wind.angle_off(rival.heading))
+  if angle != rival_angle { angle < rival_angle } else { is_listed_first }
 }
 
 // Returns the index of the route to take, or none if the flight has to wait for another wind.

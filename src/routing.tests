@@ -37,3 +37,17 @@ test "with no preference, a flight takes off into the wind, or else by the first
   expect runway_for(night, flight_at(0), wind_from(80, 2.0)) == eastward
   expect runway_for(night, flight_at(0), wind_from(each(280, 0), 2.0)) == westward
 }
+
+test "of two runways with the wind on the same side, the one that's more nearly into it is taken" {
+  var night = calm_plan([])
+  night.runways[westward].rank = night.runways[eastward].rank
+  night.runways[westward].heading = 130
+
+  // Both have a headwind.
+  expect runway_for(night, flight_at(0), wind_from(109, 2.0)) == eastward
+  expect runway_for(night, flight_at(0), wind_from(111, 2.0)) == westward
+
+  // Both have a tailwind that's within the limit.
+  expect runway_for(night, flight_at(0), wind_from(291, 2.0)) == eastward
+  expect runway_for(night, flight_at(0), wind_from(289, 2.0)) == westward
+}
