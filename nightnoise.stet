@@ -12,6 +12,7 @@ pub type Night { timetable: Timetable, sky: Sky }
 
 // Chooses each flight's runway and time, and climbs it along its route.
 export fn Night.fly(plan: Plan) -> Night fails BadPlan {
+  claim succeeds == plan.is_flyable()
   claim if succeeds {
     result.seconds() == plan.seconds
       and tower.keeps_rules(plan, result.departures())

@@ -1,7 +1,7 @@
 // All that the airport office supplies about one night. Its parts refer to each other by their
 // positions in the plan's lists, counted from 0.
 
-import ./sound { NoiseRow, is_noise_table }
+import ./sound { NoiseRow, goes_outward, is_noise_table }
 import ./units { Bearing, Knots, Meters, MetersPerSecond, Period, Point, Second }
 import ./wind { Wind, is_timeline }
 
@@ -56,7 +56,15 @@ pub data Plan {
 }
 
 // True if the route goes where the flight is going, from a runway that's long enough for it.
+pub spec fn Plan.suits(self, route: Route, flight: Flight) -> Bool {
+  runway = @runways.get(route.runway) else return false
+  aircraft = @aircraft.get(flight.aircraft) else return false
+  route.destination == flight.destination and aircraft.roll <= runway.length
+}
+
 pub fn Plan.serves(self, route: Route, flight: Flight) -> Bool {
+  claim result == @suits(route, flight)
+
   route.destination == flight.destination
     and @aircraft[flight.aircraft].roll <= @runways[route.runway].length
 }
@@ -91,8 +99,26 @@ BadPlan is Shown {
 // Says what's wrong, in words for the person who wrote the plan.
 export fn BadPlan.message(self) -> Text { @text() }
 
+// True if the plan has none of the faults that BadPlan names.
+pub spec fn Plan.is_flyable(self) -> Bool {
+  is_timeline(@winds)
+    and (every aircraft in @aircraft { goes_outward(aircraft.noise) })
+    and (every route in @routes { route.runway < @runways.size and route.waypoints.size > 0 })
+    and (every j in 0..@routes.size {
+      every i in 0..j { not is_same_way(@routes[i], @routes[j]) }
+    })
+    and (every flight in @flights { flight.aircraft < @aircraft.size })
+    and every flight in @flights {
+      any route in @routes { @suits(route, flight) }
+    }
+}
+
+spec fn is_same_way(a: Route, b: Route) -> Bool {
+  a.runway == b.runway and a.destination == b.destination
+}
+
 pub fn Plan.validate(self) fails BadPlan {
-  claim if succeeds { is_timeline(@winds) }
+  claim succeeds == @is_flyable()
 
   validate_winds(@winds)
   for at, aircraft in @aircraft {
@@ -101,6 +127,10 @@ pub fn Plan.validate(self) fails BadPlan {
 
   var seen = Set<(Int, Int)>()
   for at, route in @routes {
+    invariant every way in seen {
+      any earlier in @routes[..at] { way == (earlier.runway, earlier.destination) }
+    }
+
     if route.runway >= @runways.size { fail :unknown_runway(at) }
 
     // Its aircraft would fall silent at the runway's end, and the town would seem to sleep well.

@@ -6,10 +6,7 @@ import ./wind { Wind }
 // True if the flight may take this route in this wind. A runway's rank has no say in that.
 pub spec fn is_allowed(plan: Plan, route: Route, flight: Flight, wind: Wind) -> Bool {
   runway = plan.runways.get(route.runway) else return false
-  aircraft = plan.aircraft.get(flight.aircraft) else return false
-  route.destination == flight.destination
-    and aircraft.roll <= runway.length
-    and wind.tailwind(runway.heading) <= plan.tailwind_limit
+  plan.suits(route, flight) and wind.tailwind(runway.heading) <= plan.tailwind_limit
 }
 
 // True if the route at this index is allowed, and is preferred to every other that is.

@@ -19,7 +19,14 @@ pub fn average_level(levels: [F64]) -> F64 {
 // One row of an aircraft's noise table: its level at a straight-line distance.
 pub data NoiseRow { distance: Meters, level: Decibels }
 
+// True if there's a row, and each is farther away than the one before it.
+pub spec fn goes_outward(rows: [NoiseRow]) -> Bool {
+  rows.size > 0 and every at in 1..rows.size { rows[at - 1].distance < rows[at].distance }
+}
+
 pub fn is_noise_table(rows: [NoiseRow]) -> Bool {
+  claim result == goes_outward(rows)
+
   for at in 1..rows.size {
     if rows[at].distance <= rows[at - 1].distance { return false }
   }
