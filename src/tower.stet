@@ -41,12 +41,15 @@ pub spec fn is_cleared(plan: Plan, departure: Departure) -> Bool {
     }
 }
 
-// This doesn't go through `routing`, so that no change to how runways are chosen can loosen it.
+// True if the tailwind that's reported is that of the runway at that second, and is within the
+// limit. This doesn't go through `routing`, so that no change to how runways are chosen can loosen
+// it.
 pub spec fn is_within_limit(plan: Plan, departure: Departure) -> Bool {
   runway = plan.runways.get(departure.runway) else return false
   every at, wind in plan.winds {
     if is_in_force(plan.winds, at, departure.second) {
-      wind.tailwind(runway.heading) <= plan.tailwind_limit
+      departure.tailwind == wind.tailwind(runway.heading)
+        and wind.tailwind(runway.heading) <= plan.tailwind_limit
     }
   }
 }
@@ -65,11 +68,13 @@ pub spec fn keeps_rules(plan: Plan, departures: [Departure]) -> Bool {
   }) and every i in 1..departures.size { is_spaced(plan, departures[i - 1], departures[i]) }
 }
 
-// True if each of the plan's flights is in just one of the lists, just once.
+// True if each of the plan's flights is in just one of the lists, just once, and no other is.
 pub spec fn lists_each_once(plan: Plan, departures: [Departure], grounded: [Size]) -> Bool {
-  every flight in 0..plan.flights.size {
-    departures.count(each => each.flight == flight) + grounded.count(each => each == flight) == 1
-  }
+  (every departure in departures { departure.flight < plan.flights.size })
+    and (every flight in grounded { flight < plan.flights.size })
+    and every flight in 0..plan.flights.size {
+      departures.count(each => each.flight == flight) + grounded.count(each => each == flight) == 1
+    }
 }
 
 pub fn sequence(plan: Plan) -> Timetable {
@@ -134,6 +139,7 @@ fn next_to_go(plan: Plan, queue: [Size], wind: Wind, now: Second) -> (Size, Depa
       and routing.is_best(plan, departure.route, flight, wind)
       and departure.runway == plan.routes[departure.route].runway
       and plan.runways.get(departure.runway) is some(runway)
+      and departure.tailwind == wind.tailwind(runway.heading)
       and wind.tailwind(runway.heading) <= plan.tailwind_limit
   }
 
