@@ -17,6 +17,8 @@ export fn Night.fly(plan: Plan) -> Night fails BadPlan {
     result.seconds() == plan.seconds
       and tower.keeps_rules(plan, result.departures())
       and tower.lists_each_once(plan, result.departures(), result.grounded())
+      and tower.is_prompt(plan, result.departures())
+      and tower.is_complete(plan, result.departures())
   }
 
   plan.validate()

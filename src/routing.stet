@@ -9,6 +9,11 @@ pub spec fn is_allowed(plan: Plan, route: Route, flight: Flight, wind: Wind) -> 
   plan.suits(route, flight) and wind.tailwind(runway.heading) <= plan.tailwind_limit
 }
 
+// True if the wind leaves the flight no runway.
+pub spec fn is_held(plan: Plan, flight: Flight, wind: Wind) -> Bool {
+  every route in plan.routes { not is_allowed(plan, route, flight, wind) }
+}
+
 // True if the route at this index is allowed, and is preferred to every other that is.
 pub spec fn is_best(plan: Plan, index: Int, flight: Flight, wind: Wind) -> Bool {
   chosen = plan.routes.get(index) else return false
@@ -31,9 +36,7 @@ spec fn is_preferred(runway: Runway, rival: Runway, wind: Wind, is_listed_first:
 // Between runways of the same rank, it takes the one that points most nearly into the wind.
 pub fn choose(plan: Plan, flight: Flight, wind: Wind) -> Size? {
   claim if result is some(index) { is_best(plan, index, flight, wind) }
-  claim if result is none {
-    every route in plan.routes { not is_allowed(plan, route, flight, wind) }
-  }
+  claim if result is none { is_held(plan, flight, wind) }
 
   var best: Size? = none
   for index, route in plan.routes {

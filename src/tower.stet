@@ -9,6 +9,8 @@ import ./routing
 import ./units { Second }
 import ./wind { Wind, is_in_force, is_timeline, report_at }
 
+part proofs/tower
+
 // A flight that left. The flight, the runway and the route are positions in the plan's lists.
 pub data Departure {
   flight: Size,
@@ -77,10 +79,61 @@ pub spec fn lists_each_once(plan: Plan, departures: [Departure], grounded: [Size
     }
 }
 
+// True if one flight is ahead of the other in the queue.
+spec fn is_ahead(plan: Plan, one: Int, other: Int) -> Bool {
+  first = plan.flights.get(one) else return false
+  second = plan.flights.get(other) else return false
+  first.scheduled < second.scheduled or (first.scheduled == second.scheduled and one < other)
+}
+
+spec fn has_left(flight: Int, gone: [Departure]) -> Bool {
+  any departure in gone { departure.flight == flight }
+}
+
+// True if the flight hasn't left, and the wind holds every one that's still ahead of it.
+spec fn is_next(plan: Plan, gone: [Departure], flight: Int, wind: Wind) -> Bool {
+  not has_left(flight, gone) and every index, other in plan.flights {
+    if is_ahead(plan, index, flight) { has_left(index, gone) or routing.is_held(plan, other, wind) }
+  }
+}
+
+// True if every rule lets this be the next departure after those that have gone.
+spec fn may_follow(plan: Plan, gone: [Departure], departure: Departure) -> Bool {
+  is_cleared(plan, departure)
+    and (gone.size == 0 or is_spaced(plan, gone[gone.size - 1], departure))
+    and every at, wind in plan.winds {
+      if is_in_force(plan.winds, at, departure.second) {
+        is_next(plan, gone, departure.flight, wind)
+      }
+    }
+}
+
+spec fn none_may_follow_before(plan: Plan, gone: [Departure], second: Int) -> Bool {
+  opaque
+  every other: Departure {
+    if may_follow(plan, gone, other) { other.second >= second }
+  }
+}
+
+// True if each flight left in its turn, and no flight could have left sooner in its place.
+pub spec fn is_prompt(plan: Plan, departures: [Departure]) -> Bool {
+  last = departures.last() else return true
+  gone = departures[..departures.size - 1]
+  is_prompt(plan, gone)
+    and may_follow(plan, gone, last)
+    and none_may_follow_before(plan, gone, last.second)
+}
+
+// True if no other flight could have left before the night ended.
+pub spec fn is_complete(plan: Plan, departures: [Departure]) -> Bool {
+  none_may_follow_before(plan, departures, plan.seconds)
+}
+
 pub fn sequence(plan: Plan) -> Timetable {
   proved require is_timeline(plan.winds)
   claim keeps_rules(plan, result.departures)
   claim lists_each_once(plan, result.departures, result.grounded)
+  claim is_prompt(plan, result.departures) and is_complete(plan, result.departures)
 
   var queue = scheduled_order(plan), departures = List<Departure>(), now: Second = 0
   while now < plan.seconds {
@@ -88,6 +141,9 @@ pub fn sequence(plan: Plan) -> Timetable {
 
     // A flight only leaves the queue by departing, so what's left at the end is what's grounded.
     invariant lists_each_once(plan, departures, queue)
+    invariant is_in_order(plan, queue)
+    invariant is_prompt(plan, departures)
+    invariant none_may_follow_before(plan, departures, now)
 
     report = report_at(plan.winds, now)
 
@@ -95,6 +151,7 @@ pub fn sequence(plan: Plan) -> Timetable {
     // skipped.
     wind_changes = plan.winds.get(report + 1)?.since else plan.seconds
     (place, departure) = next_to_go(plan, queue, plan.winds[report], now) else {
+      proof all_wait(plan, departures, queue, report, now, wind_changes)
       now = wind_changes
       continue
     }
@@ -103,9 +160,11 @@ pub fn sequence(plan: Plan) -> Timetable {
       max(plan.flights[departure.flight].scheduled, clear_at(plan, departures, departure.runway))
     if now < earliest {
       now = min(earliest, wind_changes)
+      proof next_waits(plan, departures, queue, report, place, departure, now)
       continue
     }
 
+    proof next_leaves(plan, departures, queue, report, place, departure)
     departures.push(departure)
     _ = queue.remove(place)
   }
@@ -116,6 +175,7 @@ pub fn sequence(plan: Plan) -> Timetable {
 // Flights that are scheduled for the same second keep the plan's order.
 fn scheduled_order(plan: Plan) -> List<Size> {
   claim every flight in 0..plan.flights.size { result.count(each => each == flight) == 1 }
+  claim is_in_order(plan, result)
 
   var flights = List<Size>()
   for next in 0..plan.flights.size {
@@ -134,6 +194,7 @@ fn scheduled_order(plan: Plan) -> List<Size> {
 fn next_to_go(plan: Plan, queue: [Size], wind: Wind, now: Second) -> (Size, Departure)? {
   claim if result is some((place, departure)) {
     queue.get(place) == departure.flight
+      and are_held(plan, queue[..place], wind)
       and departure.second == now
       and plan.flights.get(departure.flight) is some(flight)
       and routing.is_best(plan, departure.route, flight, wind)
@@ -142,6 +203,8 @@ fn next_to_go(plan: Plan, queue: [Size], wind: Wind, now: Second) -> (Size, Depa
       and departure.tailwind == wind.tailwind(runway.heading)
       and wind.tailwind(runway.heading) <= plan.tailwind_limit
   }
+
+  claim if result is none { are_held(plan, queue, wind) }
 
   for place, flight in queue {
     route = routing.choose(plan, plan.flights[flight], wind) else continue

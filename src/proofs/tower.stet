@@ -1,0 +1,138 @@
+// Why the tower misses no chance to send a flight, though it skips most of the night's seconds.
+// Each of the three ways round the loop in `sequence` has a lemma.
+
+part of tower
+
+spec fn is_in_order(plan: Plan, queue: [Size]) -> Bool {
+  every j in 0..queue.size {
+    every i in 0..j { is_ahead(plan, queue[i], queue[j]) }
+  }
+}
+
+spec fn are_held(plan: Plan, flights: [Size], wind: Wind) -> Bool {
+  every index in flights {
+    plan.flights.get(index) is some(flight) and routing.is_held(plan, flight, wind)
+  }
+}
+
+// True if this report, and no other, is in force from `from` until `until`.
+spec fn lasts(winds: [Wind], report: Int, from: Int, until: Int) -> Bool {
+  is_in_force(winds, report, from)
+    and (report + 1 == winds.size or until <= winds[report + 1].since)
+}
+
+// True if the departure is that of the first flight in the queue that the wind doesn't hold.
+spec fn heads_queue(plan: Plan, queue: [Size], place: Int, next: Departure, wind: Wind) -> Bool {
+  0 <= place < queue.size
+    and queue[place] == next.flight
+    and are_held(plan, queue[..place], wind)
+    and plan.flights.get(next.flight) is some(flight)
+    and routing.is_best(plan, next.route, flight, wind)
+    and next.runway == plan.routes[next.route].runway
+}
+
+proof fn waits_in_queue(plan: Plan, gone: [Departure], queue: [Size], flight: Size) {
+  require lists_each_once(plan, gone, queue), flight < plan.flights.size
+  claim queue.has(flight) == not has_left(flight, gone)
+}
+
+// While the wind holds the whole queue, nothing may leave.
+proof fn all_wait(plan: Plan, gone: [Departure], queue: [Size], report: Int, now: Int, until: Int) {
+  require lists_each_once(plan, gone, queue), lasts(plan.winds, report, now, until)
+  require are_held(plan, queue, plan.winds[report]), none_may_follow_before(plan, gone, now)
+  claim none_may_follow_before(plan, gone, until)
+
+  prove every other: Departure {
+    if may_follow(plan, gone, other) { other.second >= until }
+  } by {
+    prove other.second >= now
+    waits_in_queue(plan, gone, queue, other.flight)
+    prove routing.is_held(plan, plan.flights[other.flight], plan.winds[report])
+    prove not is_in_force(plan.winds, report, other.second)
+  }
+}
+
+// In one wind, only one flight may go next, and only by one route.
+proof fn only_next_may_go(
+  plan: Plan,
+  gone: [Departure],
+  queue: [Size],
+  wind: Wind,
+  place: Int,
+  next: Departure,
+  other: Departure,
+) {
+  require lists_each_once(plan, gone, queue), is_in_order(plan, queue)
+  require heads_queue(plan, queue, place, next, wind)
+  require other.flight < plan.flights.size, is_next(plan, gone, other.flight, wind)
+  require routing.is_best(plan, other.route, plan.flights[other.flight], wind)
+  claim other.flight == next.flight and other.route == next.route
+
+  waits_in_queue(plan, gone, queue, other.flight)
+  waits_in_queue(plan, gone, queue, next.flight)
+  prove not routing.is_held(plan, plan.flights[other.flight], wind)
+  prove not routing.is_held(plan, plan.flights[next.flight], wind)
+  prove not is_ahead(plan, next.flight, other.flight)
+  prove other.flight == next.flight
+}
+
+// While the next flight isn't due, or is too close behind the last, nothing may leave.
+proof fn next_waits(
+  plan: Plan,
+  gone: [Departure],
+  queue: [Size],
+  report: Int,
+  place: Int,
+  next: Departure,
+  until: Int,
+) {
+  require lists_each_once(plan, gone, queue), is_in_order(plan, queue)
+  require lasts(plan.winds, report, next.second, until)
+  require heads_queue(plan, queue, place, next, plan.winds[report])
+  require none_may_follow_before(plan, gone, next.second)
+  require until <= max(plan.flights[next.flight].scheduled, clear_at(plan, gone, next.runway))
+  claim none_may_follow_before(plan, gone, until)
+
+  prove every other: Departure {
+    if may_follow(plan, gone, other) { other.second >= until }
+  } by {
+    prove other.second >= next.second
+    if is_in_force(plan.winds, report, other.second) {
+      only_next_may_go(plan, gone, queue, plan.winds[report], place, next, other)
+    }
+  }
+}
+
+proof fn next_leaves(
+  plan: Plan,
+  gone: [Departure],
+  queue: [Size],
+  report: Int,
+  place: Int,
+  next: Departure,
+) {
+  require lists_each_once(plan, gone, queue), is_in_order(plan, queue)
+  require is_timeline(plan.winds), is_in_force(plan.winds, report, next.second)
+  require heads_queue(plan, queue, place, next, plan.winds[report])
+  require is_cleared(plan, next), gone.size == 0 or is_spaced(plan, gone[gone.size - 1], next)
+  require is_prompt(plan, gone), none_may_follow_before(plan, gone, next.second)
+  claim is_prompt(plan, gone + [next])
+  claim none_may_follow_before(plan, gone + [next], next.second)
+
+  spec wind = plan.winds[report]
+  waits_in_queue(plan, gone, queue, next.flight)
+  prove every index, other in plan.flights {
+    if is_ahead(plan, index, next.flight) {
+      has_left(index, gone) or routing.is_held(plan, other, wind)
+    }
+  } by {
+    waits_in_queue(plan, gone, queue, index)
+  }
+
+  prove is_next(plan, gone, next.flight, wind)
+  prove every at in 0..plan.winds.size {
+    is_in_force(plan.winds, at, next.second) == (at == report)
+  }
+
+  prove may_follow(plan, gone, next)
+}
