@@ -35,6 +35,8 @@ spec fn is_preferred(runway: Runway, rival: Runway, wind: Wind, is_listed_first:
 // Returns the index of the route to take, or none if the flight has to wait for another wind.
 // Between runways of the same rank, it takes the one that points most nearly into the wind.
 pub fn choose(plan: Plan, flight: Flight, wind: Wind) -> Size? {
+  proved require plan.is_flyable(), flight.aircraft < plan.aircraft.size
+  claim never panics
   claim if result is some(index) { is_best(plan, index, flight, wind) }
   claim if result is none { is_held(plan, flight, wind) }
 

@@ -130,13 +130,16 @@ pub spec fn is_complete(plan: Plan, departures: [Departure]) -> Bool {
 }
 
 pub fn sequence(plan: Plan) -> Timetable {
-  proved require is_timeline(plan.winds)
+  proved require plan.is_flyable()
+  claim never panics
+  claim terminates
   claim keeps_rules(plan, result.departures)
   claim lists_each_once(plan, result.departures, result.grounded)
   claim is_prompt(plan, result.departures) and is_complete(plan, result.departures)
 
   var queue = scheduled_order(plan), departures = List<Departure>(), now: Second = 0
   while now < plan.seconds {
+    decreases (queue.size, max(plan.seconds - now, 0))
     invariant keeps_rules(plan, departures)
 
     // A flight only leaves the queue by departing, so what's left at the end is what's grounded.
@@ -192,6 +195,8 @@ fn scheduled_order(plan: Plan) -> List<Size> {
 // Returns the place of the first flight in the queue that this wind allows a runway, and how it
 // would depart if it went now.
 fn next_to_go(plan: Plan, queue: [Size], wind: Wind, now: Second) -> (Size, Departure)? {
+  proved require plan.is_flyable(), every flight in queue { flight < plan.flights.size }
+  claim never panics
   claim if result is some((place, departure)) {
     queue.get(place) == departure.flight
       and are_held(plan, queue[..place], wind)
@@ -218,8 +223,48 @@ fn next_to_go(plan: Plan, queue: [Size], wind: Wind, now: Second) -> (Size, Depa
 
 // Returns the first second at which this runway may be used, after these departures.
 fn clear_at(plan: Plan, departures: [Departure], runway: Size) -> Second {
+  proved require keeps_rules(plan, departures), plan.is_flyable()
+
   leader = departures.last() else return 0
   behind_leader = plan.aircraft[plan.flights[leader.flight].aircraft].spacing
   for_change = if runway == leader.runway { 0 } else { plan.runway_change_spacing }
   leader.second + max(behind_leader, for_change)
+}
+
+// Nobody is left waiting beside an idle runway. If a flight never left, the wind held it at each
+// second when it was due and the night's last departure was well away.
+pub proof fn only_wind_strands(plan: Plan, departures: [Departure], flight: Size, now: Second) {
+  require plan.is_flyable(), is_complete(plan, departures)
+  require flight < plan.flights.size, not has_left(flight, departures)
+  require plan.flights[flight].scheduled <= now < plan.seconds
+  require if departures.last() is some(last) { is_well_away(plan, last, now) }
+  claim routing.is_held(plan, plan.flights[flight], plan.winds[report_at(plan.winds, now)])
+  decreases (plan.flights[flight].scheduled, flight)
+
+  // The same goes for each flight ahead of it, so this one was next.
+  spec wind = plan.winds[report_at(plan.winds, now)]
+  prove every index, other in plan.flights {
+    if is_ahead(plan, index, flight) and not has_left(index, departures) {
+      routing.is_held(plan, other, wind)
+    }
+  } by {
+    only_wind_strands(plan, departures, index, now)
+  }
+
+  if routing.choose(plan, plan.flights[flight], wind) is some(route) {
+    spec runway = plan.routes[route].runway
+    prove may_follow(plan, departures, Departure {
+      flight,
+      runway,
+      route,
+      second: now,
+      tailwind: 0.0,
+    })
+  }
+}
+
+spec fn is_well_away(plan: Plan, leader: Departure, now: Int) -> Bool {
+  flight = plan.flights.get(leader.flight) else return false
+  aircraft = plan.aircraft.get(flight.aircraft) else return false
+  now - leader.second >= max(aircraft.spacing, plan.runway_change_spacing)
 }
