@@ -12,6 +12,8 @@ pub type Night { timetable: Timetable, sky: Sky }
 
 // Chooses each flight's runway and time, and climbs it along its route.
 export fn Night.fly(plan: Plan) -> Night fails BadPlan {
+  claim never panics
+  claim terminates
   claim succeeds == plan.is_flyable()
   claim if succeeds {
     result.seconds() == plan.seconds
@@ -19,6 +21,7 @@ export fn Night.fly(plan: Plan) -> Night fails BadPlan {
       and tower.lists_each_once(plan, result.departures(), result.grounded())
       and tower.is_prompt(plan, result.departures())
       and tower.is_complete(plan, result.departures())
+      and result.sky.carries(plan, result.departures())
   }
 
   plan.validate()

@@ -14,6 +14,20 @@ test "a change of wind moves the noise to the other side of town" {
   expect Night.fly(night).listen(home_at(-3000.0), 60.0).exposure.events == 3
 }
 
+test "flights from one runway to two destinations each go their own way" {
+  night = Night.fly(calm_plan([flight_at(100), flight_at(1000, jet, island)]))
+  toward_island = ListeningPoint { ..home_at(0.0), place: point(2000.0, 3000.0) }
+  heard = [home_at(5000.0), toward_island].map(home => night.listen(home, 60.0).exposure)
+  expect heard.map(each => (each.events, Int(each.peak_at))) == [(1, 160), (1, 1060)]
+}
+
+test "a delayed flight is heard when it leaves, and not when it was due" {
+  var held = calm_plan([flight_at(100, jet, island)])
+  held.winds = [wind_from(270, 12.0), wind_from(0, 0.0, since: 2000)]
+  on_time = calm_plan([flight_at(2000, jet, island)])
+  expect Night.fly(held).levels(home_at(0.0)) == Night.fly(on_time).levels(home_at(0.0))
+}
+
 test "a flyover peaks as the aircraft passes overhead" {
   // The jet is 400 meters up after 60 seconds, which is 12 dB less than its 80 dB at 100 meters.
   heard = Night.fly(calm_plan([flight_at(100)])).listen(home_at(5000.0), 60.0).exposure

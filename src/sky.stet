@@ -2,7 +2,7 @@
 
 import ./climb { Position, track }
 import ./plan { Plan }
-import ./sound { NoiseCurve, energy_of, level_of }
+import ./sound { NoiseCurve, energy_of, is_noise_table, level_of }
 import ./tower { Departure }
 import ./units { Decibels, Height, Period, Point, Second }
 
@@ -13,24 +13,77 @@ pub data ListeningPoint {
   background: Decibels,
 }
 
-pub type Sky { pub readonly seconds: Period, paths: List<FlightPath> }
+// A path's key is the positions in the plan of its aircraft and its route.
+pub type Sky { pub readonly seconds: Period, paths: Map<(Size, Size), FlightPath> }
 
 // All aircraft of one type fly a route in the same way, so a point hears the same sound from each
 // of them. That's worked out once, and added in at each of the `starts`.
 type FlightPath { track: List<Position>, noise: NoiseCurve, starts: List<Second> = [] }
 
+// True if the aircraft in the sky are just those that left. Each is there once, from its own
+// second, with its own type's noise and on its own route.
+pub spec fn Sky.carries(self, plan: Plan, departures: [Departure]) -> Bool {
+  @seconds == plan.seconds and are_paths_of(@paths, plan, departures)
+}
+
+spec fn are_paths_of(
+  paths: Map<(Size, Size), FlightPath>,
+  plan: Plan,
+  departures: [Departure],
+) -> Bool {
+  (every left in departures {
+    plan.flights.get(left.flight) is some(flight) and paths.has((flight.aircraft, left.route))
+  })
+    and every key, path in paths {
+      path.is_flown_by(plan, key.0, key.1)
+        and path.starts == starts_of(plan, departures, key.0, key.1)
+    }
+}
+
+spec fn FlightPath.is_flown_by(self, plan: Plan, aircraft_index: Int, route_index: Int) -> Bool {
+  aircraft = plan.aircraft.get(aircraft_index) else return false
+  route = plan.routes.get(route_index) else return false
+  runway = plan.runways.get(route.runway) else return false
+  identical(@track, track(aircraft, runway, route.waypoints, plan.seconds))
+    and is_noise_table(aircraft.noise)
+    and identical(@noise, NoiseCurve(aircraft.noise))
+}
+
+spec fn starts_of(plan: Plan, departures: [Departure], aircraft: Int, route: Int) -> [Second] {
+  departures
+    .filter(
+      left => left.route == route
+        and plan.flights.get(left.flight) is some(flight)
+        and flight.aircraft == aircraft
+    )
+    .map(left => left.second)
+}
+
 pub fn Sky.new(plan: Plan, departures: [Departure]) -> Sky {
+  proved require plan.is_flyable()
+  proved require every left in departures {
+    left.flight < plan.flights.size and left.route < plan.routes.size and left.second < plan.seconds
+  }
+
+  claim result.carries(plan, departures)
+
   var paths = Map<(Size, Size), FlightPath>()
-  for departure in departures {
+  for done, departure in departures {
+    invariant are_paths_of(paths, plan, departures[..done])
+
     (aircraft, route) = (plan.flights[departure.flight].aircraft, departure.route)
     edit path = paths.get_or_insert_by((aircraft, route), () => FlightPath(plan, aircraft, route))
     path.starts.push(departure.second)
   }
 
-  Sky { seconds: plan.seconds, paths: paths.values() }
+  Sky { seconds: plan.seconds, paths }
 }
 
 fn FlightPath.new(plan: Plan, aircraft_index: Size, route_index: Size) -> FlightPath {
+  proved require plan.is_flyable()
+  proved require aircraft_index < plan.aircraft.size, route_index < plan.routes.size
+  claim result.is_flown_by(plan, aircraft_index, route_index) and result.starts.is_empty()
+
   aircraft = plan.aircraft[aircraft_index]
   route = plan.routes[route_index]
   FlightPath {
@@ -52,7 +105,7 @@ pub fn Sky.levels(self, point: ListeningPoint) -> List<F64> {
 // Returns the energy of all the aircraft together at each second of the night.
 fn Sky.energies(self, ear: Position) -> List<F64> {
   var totals = List.filled(@seconds, 0.0)
-  for path in @paths {
+  for _, path in @paths {
     flyover = path.track.map(position => path.noise.energy_at(position.distance_to(ear)))
     for start in path.starts {
       before_morning = flyover.first_items(@seconds - start)
