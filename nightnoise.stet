@@ -38,7 +38,12 @@ export fn Night.departures(self) -> [Departure] { @timetable.departures }
 export fn Night.grounded(self) -> [Size] { @timetable.grounded }
 
 // Returns the level in decibels at each second of the night.
-export fn Night.levels(self, point: ListeningPoint) -> List<F64> { @sky.levels(point) }
+export fn Night.levels(self, point: ListeningPoint) -> List<F64> {
+  claim result.size == @seconds()
+  claim every now, level in result { identical(level, @sky.level_at(point, now)) }
+
+  @sky.levels(point)
+}
 
 pub data PointReport {
   // The night's energy average in decibels (Leq), with the background included.

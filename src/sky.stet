@@ -92,9 +92,31 @@ fn FlightPath.new(plan: Plan, aircraft_index: Size, route_index: Size) -> Flight
   }
 }
 
+// The energy that reaches an ear at one second, from each aircraft on these paths. Floats round as
+// they're added, so this has to go in the same order as `Sky.energies`.
+spec fn energy_from(paths: [FlightPath], ear: Position, now: Int) -> F64 {
+  last = paths.last() else return 0.0
+  last.add_energy(energy_from(paths[..paths.size - 1], ear, now), last.starts, ear, now)
+}
+
+spec fn FlightPath.add_energy(self, total: F64, starts: [Second], ear: Position, now: Int) -> F64 {
+  start = starts.last() else return total
+  others = @add_energy(total, starts[..starts.size - 1], ear, now)
+  position = @track.get(now - start) else return others
+  others + @noise.energy_at(position.distance_to(ear))
+}
+
+// The background's level, raised by the energy of all the aircraft that are under way.
+pub spec fn Sky.level_at(self, point: ListeningPoint, now: Int) -> F64 {
+  ear = Position { east: point.place.east, north: point.place.north, height: point.height }
+  background = F64(10).pow(point.background / 10.0)
+  point.background + 10.0 * (1.0 + energy_from(@paths.values(), ear, now) / background).log10()
+}
+
 // Returns the level in decibels at each second of the night.
 pub fn Sky.levels(self, point: ListeningPoint) -> List<F64> {
   claim result.size == @seconds
+  claim every now, level in result { identical(level, @level_at(point, now)) }
 
   // This adds to the background's level, so that rounding never takes a level below that.
   background = energy_of(point.background)
@@ -104,14 +126,51 @@ pub fn Sky.levels(self, point: ListeningPoint) -> List<F64> {
 
 // Returns the energy of all the aircraft together at each second of the night.
 fn Sky.energies(self, ear: Position) -> List<F64> {
+  claim result.size == @seconds
+  claim every now, total in result { identical(total, energy_from(@paths.values(), ear, now)) }
+
   var totals = List.filled(@seconds, 0.0)
+  spec var done = 0
   for _, path in @paths {
-    flyover = path.track.map(position => path.noise.energy_at(position.distance_to(ear)))
-    for start in path.starts {
-      before_morning = flyover.first_items(@seconds - start)
-      for elapsed, energy in before_morning { totals[start + elapsed] += energy }
+    invariant done == @paths.size - _rest.size()
+    invariant every now, total in totals {
+      identical(total, energy_from(@paths.values()[..done], ear, now))
     }
+
+    path.add_energies(edit totals, ear)
+    spec done += 1
   }
 
   totals
+}
+
+fn FlightPath.add_energies(self, edit totals: [F64], ear: Position) {
+  claim every now, total in totals {
+    identical(total, @add_energy((old totals)[now], @starts, ear, now))
+  }
+
+  flyover = @track.map(position => @noise.energy_at(position.distance_to(ear)))
+  for done, start in @starts {
+    invariant every now, total in totals {
+      identical(total, @add_energy((old totals)[now], @starts[..done], ear, now))
+    }
+
+    add_from(edit totals, start, flyover)
+  }
+}
+
+fn add_from(edit totals: [F64], start: Second, flyover: [F64]) {
+  claim every now, total in totals {
+    identical(
+      total,
+      if flyover.get(now - start) is some(energy) {
+        (old totals)[now] + energy
+      } else {
+        (old totals)[now]
+      },
+    )
+  }
+
+  before_morning = flyover.first_items(totals.size - start)
+  for elapsed, energy in before_morning { totals[start + elapsed] += energy }
 }

@@ -39,6 +39,14 @@ test "a listener's height counts toward the distance" {
   expect first_level([jet], ListeningPoint { ..by_the_fence, height: 100.0 }) == 76.99
 }
 
+test "a hill is nearer to an aircraft overhead, and a valley is farther" {
+  // After 60 seconds the jet is 400 meters over this place, so it's 200, 400 and 800 meters away.
+  sky = sky_of([(jet, to_the_east, 0)])
+  (height, level) = each((200.0, 73.98), (0.0, 67.96), (-400.0, 61.94))
+  below = ListeningPoint { place: point(5000.0, 0.0), height, background: 0.0 }
+  expect sky.levels(below)[60].round_to(2) == level
+}
+
 test "before a flight and after its route's end, the level is exactly the background" {
   heard =
     sky_of([(jet, to_the_east, 50)]).levels(ListeningPoint { ..by_the_fence, background: 33.3 })

@@ -36,6 +36,7 @@ pub fn is_noise_table(rows: [NoiseRow]) -> Bool {
 
 // A noise table that can be read at any distance.
 pub type NoiseCurve { bands: List<Band> }
+  claim @bands.size > 0
 
 // From `distance` to the next band's, the energy is proportional to the distance to this power.
 // That's a straight line in decibels against the logarithm of the distance.
