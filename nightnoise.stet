@@ -88,11 +88,30 @@ export fn Night.survey(self, points: [ListeningPoint], threshold: Decibels) -> N
     }
   }
 
+  // The peak is the highest level at any point, at the first second that any point reached it.
+  spec peak = result.exposure.peak
+  spec peak_at = result.exposure.peak_at
+  claim every point in points {
+    every t, level in @levels(point) { not level > peak and (t >= peak_at or not level >= peak) }
+  }
+
+  claim peak_at < @seconds()
+  claim (any point in points { @levels(point)[peak_at] == peak })
+    or every point in points { @levels(point)[peak_at].is_nan() }
+
   var loudest = List.filled(@seconds(), -F64.infinity()), reports = List<PointReport>()
   for done, point in points {
     invariant every level in loudest { not level.is_nan() }
     invariant every t, level in loudest {
       (level >= threshold) == any each in points[..done] { @levels(each)[t] >= threshold }
+    }
+
+    invariant every t, level in loudest {
+      every each in points[..done] { not @levels(each)[t] > level }
+    }
+
+    invariant every t, level in loudest {
+      level == -F64.infinity() or any each in points[..done] { @levels(each)[t] == level }
     }
 
     levels = @levels(point)

@@ -94,6 +94,27 @@ test "a neighborhood's quiet period can be shorter than that of any of its point
   expect rest_of(report.exposure) == (1069, 2451)
 }
 
+test "a neighborhood peaks when its loudest point does, wherever that's listed" {
+  night = Night.fly(calm_plan([flight_at(100)]))
+  (near, far, farther) = (home_at(5000.0), home_at(7000.0), home_at(9000.0))
+  heard = night.survey(
+    each([near, far, farther], [far, near, farther], [farther, far, near]),
+    60.0,
+  ).exposure
+  expect (heard.peak.round_to(1), heard.peak_at) == (68.0, 160)
+}
+
+test "of two points that peak equally, the neighborhood has the earlier's second" {
+  var turning = calm_plan([flight_at(1000), flight_at(2400)])
+  turning.winds.push(wind_from(270, 12.0, since: 2000))
+
+  // Each is where a roll begins, so it hears the first row of the jet's table.
+  (west, east) = (home_at(0.0), home_at(2000.0))
+  report = Night.fly(turning).survey(each([west, east], [east, west]), 60.0)
+  expect report.points.all(each => each.exposure.peak == report.exposure.peak)
+  expect report.exposure.peak_at == 1000
+}
+
 fn rest_of(heard: Exposure) -> (Int, Int) {
   rest = heard.longest_quiet else panic("the whole night was loud")
   (rest.start, rest.end)

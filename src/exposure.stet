@@ -23,6 +23,7 @@ pub spec fn Exposure.accounts_for(self, levels: [F64], threshold: F64) -> Bool {
   @peak_at < levels.size
     and identical(@peak, levels[@peak_at])
     and (every level in levels { not level > @peak })
+    and (every t in 0..@peak_at { not levels[t] >= @peak })
     and covers(@spells, levels.size)
     and (every spell in @spells { is_whole_spell(spell, levels, threshold) })
     and @events == onsets(levels, threshold, levels.size)
@@ -47,7 +48,10 @@ pub spec fn is_longest_quiet(found: Spell?, among: [Spell]) -> Bool {
   longest = found else return every spell in among { spell.is_loud }
   among.has(longest)
     and not longest.is_loud
-    and every spell in among { spell.is_loud or spell.seconds() <= longest.seconds() }
+    and (every spell in among { spell.is_loud or spell.seconds() <= longest.seconds() })
+    and every spell in among {
+      if not spell.is_loud and spell.seconds() == longest.seconds() { longest.start <= spell.start }
+    }
 }
 
 pub fn Exposure.of(levels: [F64], threshold: Decibels) -> Exposure {
@@ -57,6 +61,7 @@ pub fn Exposure.of(levels: [F64], threshold: Decibels) -> Exposure {
 
   all = split(levels, threshold)
   peak_at = loudest_second(levels)
+  proof covers_in_order(all, levels.size)
   proof seconds_add_up(all, levels, threshold, levels.size)
   Exposure {
     peak: levels[peak_at],
@@ -72,6 +77,7 @@ pub fn Exposure.of(levels: [F64], threshold: Decibels) -> Exposure {
 fn loudest_second(levels: [F64]) -> Second {
   require not levels.is_empty()
   claim result < levels.size and every level in levels { not level > levels[result] }
+  claim every t in 0..result { not levels[t] >= levels[result] }
 
   var loudest = 0
   for second, level in levels {
@@ -82,9 +88,23 @@ fn loudest_second(levels: [F64]) -> Second {
 }
 
 fn longest_quiet(among: [Spell]) -> Spell? {
+  proved require is_in_order(among)
   claim is_longest_quiet(result, among)
 
   among.filter(spell => not spell.is_loud).max_by(spell => spell.seconds())
+}
+
+spec fn is_in_order(all: [Spell]) -> Bool {
+  every j in 0..all.size {
+    every i in 0..j { all[i].start < all[j].start }
+  }
+}
+
+proof fn covers_in_order(all: [Spell], end: Int) {
+  require covers(all, end), every spell in all { spell.start < spell.end }
+  claim is_in_order(all) and every spell in all { spell.start < end }
+
+  if all.last() is some(last) { covers_in_order(all[..all.size - 1], last.start) }
 }
 
 proof fn seconds_add_up(all: [Spell], levels: [F64], threshold: F64, end: Int) {
