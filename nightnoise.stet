@@ -39,6 +39,8 @@ export fn Night.grounded(self) -> [Size] { @timetable.grounded }
 
 // Returns the level in decibels at each second of the night.
 export fn Night.levels(self, point: ListeningPoint) -> List<F64> {
+  claim never panics
+  claim terminates
   claim result.size == @seconds()
   claim every now, level in result { identical(level, @sky.level_at(point, now)) }
 
@@ -53,6 +55,9 @@ pub data PointReport {
 
 // Reports on one point, where a second is loud if its level is at or above the threshold.
 export fn Night.listen(self, point: ListeningPoint, threshold: Decibels) -> PointReport {
+  claim never panics
+  claim terminates
+  claim identical(result.average, average_level(@levels(point)))
   claim result.exposure.accounts_for(@levels(point), threshold)
   claim result.exposure.is_whole_night(@seconds())
 
@@ -75,10 +80,13 @@ pub data NeighborhoodReport {
 export fn Night.survey(self, points: [ListeningPoint], threshold: Decibels) -> NeighborhoodReport {
   require not points.is_empty()
 
+  claim never panics
+  claim terminates
   claim result.points.size == points.size
   claim every report in result.points { report.exposure.is_whole_night(@seconds()) }
   claim every at, report in result.points {
     report.exposure.accounts_for(@levels(points[at]), threshold)
+      and identical(report.average, average_level(@levels(points[at])))
   }
 
   claim result.exposure.is_whole_night(@seconds())

@@ -15,6 +15,9 @@ pub data ListeningPoint {
 
 // A path's key is the positions in the plan of its aircraft and its route.
 pub type Sky { pub readonly seconds: Period, paths: Map<(Size, Size), FlightPath> }
+  claim every _, path in @paths {
+    every start in path.starts { start < @seconds }
+  }
 
 // All aircraft of one type fly a route in the same way, so a point hears the same sound from each
 // of them. That's worked out once, and added in at each of the `starts`.
@@ -145,6 +148,7 @@ fn Sky.energies(self, ear: Position) -> List<F64> {
 }
 
 fn FlightPath.add_energies(self, edit totals: [F64], ear: Position) {
+  proved require every start in @starts { start < totals.size }
   claim every now, total in totals {
     identical(total, @add_energy((old totals)[now], @starts, ear, now))
   }
@@ -160,6 +164,7 @@ fn FlightPath.add_energies(self, edit totals: [F64], ear: Position) {
 }
 
 fn add_from(edit totals: [F64], start: Second, flyover: [F64]) {
+  proved require start < totals.size
   claim every now, total in totals {
     identical(
       total,
