@@ -1,5 +1,6 @@
-// A small airport that the other tests share.
+// The airports that the other tests share.
 
+import random
 import ./plan { Aircraft, Flight, Plan, Route, Runway }
 import ./sound { NoiseRow }
 import ./units { Bearing, Coordinate, Knots, Point, Second }
@@ -60,5 +61,70 @@ pub fn calm_plan(flights: [Flight]) -> Plan {
     ],
     flights,
     winds: [wind_from(0, 0.0)],
+  }
+}
+
+// Five minutes at an airport where nothing is round or straight, and runways often tie.
+pub fn random_plan(seed: u32) -> Plan {
+  var rng = random.new(seed)
+  var night = Plan {
+    seconds: 300,
+    tailwind_limit: 8.0 * rng.float(),
+    runway_change_spacing: 1 + rng.below(60),
+    runways: List.filled_by(4, _ => random_runway(edit rng)),
+    routes: [],
+    aircraft: List.filled_by(3, _ => random_aircraft(edit rng)),
+    flights: [],
+    winds: [],
+  }
+
+  // The first runway can take any flight, so the plan is always valid.
+  night.runways[0].length = 3000.0
+  for runway in 0..night.runways.size {
+    for destination in [city, island] {
+      waypoints = List.filled_by(1 + rng.below(3), _ => random_point(edit rng))
+      if runway == 0 or rng.below(3) > 0 {
+        night.routes.push(Route { runway, destination, waypoints })
+      }
+    }
+  }
+
+  rng.shuffle(edit night.routes)
+  for _ in 0..rng.below(12) {
+    night.flights.push(flight_at(20 * rng.below(16), rng.below(3), [city, island][rng.below(2)]))
+  }
+
+  var since = 0
+  while since < 320 {
+    night.winds.push(wind_from(rng.below(361), 15.0 * rng.float(), since))
+    since += 1 + rng.below(100)
+  }
+
+  night
+}
+
+pub fn random_point(edit rng: random.Rng) -> Point {
+  point(8000.0 * rng.float() - 4000.0, 8000.0 * rng.float() - 4000.0)
+}
+
+fn random_runway(edit rng: random.Rng) -> Runway {
+  Runway {
+    start: random_point(edit rng),
+    heading: 40 * rng.below(10),
+    length: 1000.0 + 2000.0 * rng.float(),
+    rank: rng.below(2) - 1,
+  }
+}
+
+fn random_aircraft(edit rng: random.Rng) -> Aircraft {
+  Aircraft {
+    roll: 500.0 + 2000.0 * rng.float(),
+    speed: 50.0 + 60.0 * rng.float(),
+    climb_rate: 3.0 + 10.0 * rng.float(),
+    spacing: 1 + rng.below(40),
+    noise: List.filled_by(1 + rng.below(4), row => NoiseRow {
+      distance: 100.0 * F64(3).pow(F64(row) + 0.9 * rng.float()),
+      level: 95.0 - 15.0 * (F64(row) + rng.float()),
+    }),
   }
 }

@@ -1,4 +1,6 @@
-import ./samples { calm_plan, flight_at, heavy, jet, point }
+import random
+import ./samples { calm_plan, flight_at, heavy, jet, point, random_plan, random_point }
+import ./sound { NoiseRow }
 
 // Routes of the sample plan.
 const to_the_west = 0
@@ -6,6 +8,8 @@ const to_the_east = 1
 
 // Takes each departure's aircraft, route and second. There's no tower, so they may even coincide.
 fn sky_of(flown: [(Size, Size, Second)]) -> Sky {
+  require flown.all(((aircraft, route, second)) => aircraft < 2 and route < 3 and second < 400)
+
   var night = calm_plan([]), departures = List<Departure>()
   night.seconds = 400
   for flight, (aircraft, route, second) in flown {
@@ -99,4 +103,72 @@ test "levels agree with a formula for each aircraft" (
     for takeoff in takeoffs { energy += takeoff.model_energy(now, place.east, place.north) }
     expect (level - 10.0 * energy.log10()).abs() < 1e-9
   }
+}
+
+// Where a flight is, as meters east, north and up, or none if it isn't under way. This and
+// `model_level` follow NOTES.md, and must share no code with the library.
+fn model_position(plan: Plan, left: Departure, now: Int) -> (F64, F64, F64)? {
+  if now < left.second { return none }
+
+  aircraft = plan.aircraft[plan.flights[left.flight].aircraft]
+  t = F64(now - left.second)
+  acceleration = aircraft.speed * aircraft.speed / (2.0 * aircraft.roll)
+  rolling = min(t, aircraft.speed / acceleration)
+  var to_go = acceleration * rolling * rolling / 2.0 + aircraft.speed * (t - rolling)
+
+  runway = plan.runways[left.runway]
+  var east: F64 = runway.start.east, north: F64 = runway.start.north
+  var course = F64(runway.heading).to_radians(), leg: F64 = runway.length, passed = 0
+  loop {
+    east += min(to_go, leg) * course.sin()
+    north += min(to_go, leg) * course.cos()
+    if to_go < leg { return (east, north, aircraft.climb_rate * (t - rolling)) }
+
+    to_go -= leg
+    next = try plan.routes[left.route].waypoints.get(passed)
+    course = (next.east - east).atan2(next.north - north)
+    leg = (next.east - east).hypot(next.north - north)
+    passed += 1
+  }
+}
+
+fn model_level(rows: [NoiseRow], distance: F64) -> F64 {
+  near = rows.last_where(row => row.distance < distance) else return rows[0].level
+  far = rows.first_where(row => row.distance >= distance)
+    else return near.level - 20.0 * (distance / near.distance).log10()
+
+  share = (distance / near.distance).ln() / (far.distance / near.distance).ln()
+  near.level + share * (far.level - near.level)
+}
+
+test "at any airport, levels and their average agree with following each flight" (seed: u32) {
+  night = random_plan(seed)
+  departures = tower.sequence(night).departures
+
+  var rng = random.new(~seed)
+  place = random_point(edit rng)
+  home = ListeningPoint {
+    place,
+    height: 600.0 * rng.float() - 300.0,
+    background: 50.0 * rng.float(),
+  }
+
+  levels = Sky(night, departures).levels(home)
+
+  var all_night = 0.0
+  for now in 0..night.seconds {
+    var energy = F64(10).pow(home.background / 10.0)
+    for left in departures {
+      (east, north, up) = model_position(night, left, now) else continue
+      distance = (east - place.east).hypot(north - place.north).hypot(up - home.height)
+      rows = night.aircraft[night.flights[left.flight].aircraft].noise
+      energy += F64(10).pow(model_level(rows, distance) / 10.0)
+    }
+
+    expect (levels[now] - 10.0 * energy.log10()).abs() < 1e-9
+    all_night += energy
+  }
+
+  expect (sound.average_level(levels) - 10.0 * (all_night / F64(night.seconds)).log10()).abs()
+    < 1e-9
 }

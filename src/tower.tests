@@ -1,7 +1,7 @@
 import random
 import ./plan { Flight, Route, Runway }
 import ./samples {
-  calm_plan, city, eastward, flight_at, heavy, island, jet, point, westward, wind_from,
+  calm_plan, city, eastward, flight_at, heavy, island, jet, point, random_plan, westward, wind_from,
 }
 
 // Each departure's flight, second and runway.
@@ -46,22 +46,25 @@ fn model_board(plan: Plan) -> List<(Int, Int, Int)> {
   var left = List<(Int, Int, Int)>()
   for now in 0..plan.seconds {
     wind = plan.winds.last_where(report => report.since <= now) else panic("no wind")
-    var options = List<(Int, Int, Int, Int)>()
+    var options = List<(Int, Int, Int, Int, Int)>()
     for index, flight in plan.flights {
       if flight.scheduled > now or left.any(gone => gone.0 == index) { continue }
-      for route in plan.routes {
+      for listed, route in plan.routes {
         runway = plan.runways[route.runway]
-        tailwind = -wind.speed * F64(wind.direction - runway.heading).to_radians().cos()
+        from_behind = -F64(wind.direction - runway.heading).to_radians().cos()
+        tailwind = wind.speed * from_behind
         fits = plan.aircraft[flight.aircraft].roll <= runway.length
         if route.destination == flight.destination
             and fits
             and tailwind <= plan.tailwind_limit + 1e-9 {
-          options.push((flight.scheduled, index, runway.rank, route.runway))
+          millionths = (1e6 * from_behind).round().to_int() else panic("it's a cosine")
+          options.push((flight.scheduled, index, runway.rank, millionths, listed))
         }
       }
     }
 
-    (_, flight, _, runway) = options.min() else continue
+    (_, flight, _, _, route) = options.min() else continue
+    runway = plan.routes[route].runway
     is_clear = left.all(((leader, second, used)) => {
       now - second >= plan.aircraft[plan.flights[leader].aircraft].spacing
         and (used == runway or now - second >= plan.runway_change_spacing)
@@ -100,6 +103,5 @@ fn gusty_plan(seed: u32) -> Plan {
 }
 
 test "the tower agrees with one that tries every second" (seed: u32) {
-  night = gusty_plan(seed)
-  expect board(night) == model_board(night)
+  for night in [gusty_plan(seed), random_plan(seed)] { expect board(night) == model_board(night) }
 }
