@@ -62,6 +62,23 @@ void the_wind_chooses_the_runways() {
   CHECK(night.grounded() == std::vector<int64_t>{2});
 }
 
+void an_oblique_wind_can_close_a_runway() {
+  Plan plan = turning_wind();
+  plan.winds = {{.since = 0, .direction = 315, .speed = 7},
+                {.since = 2000, .direction = 315, .speed = 7.9}};
+  const auto left = Night(plan).departures();
+  CHECK(left.size() == 2 && left[0].runway == eastward && left[1].runway == westward);
+  CHECK(std::abs(left[0].tailwind - 7 / std::sqrt(2.0)) < 1e-12);
+}
+
+void departures_are_spaced() {
+  Plan plan = turning_wind();
+  plan.flights.assign(3, {.scheduled = 1900, .aircraft = 0, .destination = city});
+  const auto left = Night(plan).departures();
+  CHECK(left.size() == 3 && left[1].runway == eastward && left[2].runway == westward);
+  CHECK(left[0].second == 1900 && left[1].second == 1960 && left[2].second == 2060);
+}
+
 void a_point_hears_its_flyover() {
   const Night night(turning_wind());
   const Exposure heard = night.listen(east_home, 60).exposure;
@@ -70,6 +87,14 @@ void a_point_hears_its_flyover() {
 
   const auto levels = night.levels(east_home);
   CHECK(levels.size() == 3600 && levels[0] == 30 && levels[1060] == heard.peak);
+}
+
+// The aircraft is 400 meters up as it passes over either home.
+void a_neighborhood_peaks_on_its_hill() {
+  ListeningPoint hill = west_home;
+  hill.height = 200;
+  const Exposure heard = Night(turning_wind()).survey({east_home, hill}, 60).exposure;
+  CHECK(std::abs(heard.peak - 73.98) < 0.005 && heard.peak_at == 2460);
 }
 
 void a_neighborhood_rests_between_its_events() {
@@ -109,6 +134,27 @@ void a_bad_plan_throws() {
   CHECK(mentions(refusal(fly), "Period"));
 }
 
+void a_refusal_names_its_fault() {
+  const auto after = [](void (*spoil)(Plan &)) {
+    Plan plan = turning_wind();
+    spoil(plan);
+    return refusal([&] { Night night(plan); });
+  };
+  CHECK(after([](Plan &plan) { plan.winds.clear(); }) ==
+        "the first wind report has to be at second 0");
+  CHECK(after([](Plan &plan) { plan.winds[1].since = 0; }) ==
+        "wind report 1 isn't later than the one before it");
+  CHECK(after([](Plan &plan) { plan.aircraft[0].noise.clear(); }) ==
+        "aircraft 0 needs a noise table whose distances increase");
+  CHECK(after([](Plan &plan) { plan.routes[1].runway = 2; }) ==
+        "route 1 starts from a runway that isn't in the plan");
+  CHECK(after([](Plan &plan) { plan.routes[2].waypoints.clear(); }) == "route 2 has no waypoints");
+  CHECK(after([](Plan &plan) { plan.routes[2].destination = city; }) ==
+        "route 2 has the same runway and destination as an earlier one");
+  CHECK(after([](Plan &plan) { plan.routes.pop_back(); }) ==
+        "flight 2 has no route to its destination from a long enough runway");
+}
+
 void a_bad_question_throws_and_leaves_the_night_usable() {
   const Night night(turning_wind());
   const ListeningPoint nowhere = {.place = {INFINITY, 0}, .height = 0, .background = 30};
@@ -134,10 +180,14 @@ void threads_can_share_a_night() {
 
 int main() {
   the_wind_chooses_the_runways();
+  an_oblique_wind_can_close_a_runway();
+  departures_are_spaced();
   a_point_hears_its_flyover();
+  a_neighborhood_peaks_on_its_hill();
   a_neighborhood_rests_between_its_events();
   a_night_can_be_all_quiet_or_all_loud();
   a_bad_plan_throws();
+  a_refusal_names_its_fault();
   a_bad_question_throws_and_leaves_the_night_usable();
   threads_can_share_a_night();
 }
