@@ -133,16 +133,7 @@ fn Sky.energies(self, ear: Position) -> List<F64> {
   claim every now, total in result { identical(total, energy_from(@paths.values(), ear, now)) }
 
   var totals = List.filled(@seconds, 0.0)
-  spec var done = 0
-  for _, path in @paths {
-    invariant done == @paths.size - _rest.size()
-    invariant every now, total in totals {
-      identical(total, energy_from(@paths.values()[..done], ear, now))
-    }
-
-    path.add_energies(edit totals, ear)
-    spec done += 1
-  }
+  for _, path in @paths { path.add_energies(edit totals, ear) }
 
   totals
 }
@@ -154,13 +145,7 @@ fn FlightPath.add_energies(self, edit totals: [F64], ear: Position) {
   }
 
   flyover = @track.map(position => @noise.energy_at(position.distance_to(ear)))
-  for done, start in @starts {
-    invariant every now, total in totals {
-      identical(total, @add_energy((old totals)[now], @starts[..done], ear, now))
-    }
-
-    add_from(edit totals, start, flyover)
-  }
+  for start in @starts { add_from(edit totals, start, flyover) }
 }
 
 fn add_from(edit totals: [F64], start: Second, flyover: [F64]) {

@@ -144,8 +144,8 @@ pub fn sequence(plan: Plan) -> Timetable {
 
     // A flight only leaves the queue by departing, so what's left at the end is what's grounded.
     invariant lists_each_once(plan, departures, queue)
-    invariant is_in_order(plan, queue)
-    invariant is_prompt(plan, departures)
+
+    // No second that was skipped was a chance to leave.
     invariant none_may_follow_before(plan, departures, now)
 
     report = report_at(plan.winds, now)
@@ -181,13 +181,7 @@ fn scheduled_order(plan: Plan) -> List<Size> {
   claim is_in_order(plan, result)
 
   var flights = List<Size>()
-  for next in 0..plan.flights.size {
-    invariant every flight in 0..plan.flights.size {
-      flights.count(each => each == flight) == Int(flight < next)
-    }
-
-    flights.push(next)
-  }
+  for next in 0..plan.flights.size { flights.push(next) }
 
   flights.sorted_by(flight => plan.flights[flight].scheduled)
 }

@@ -25,6 +25,7 @@ pub fn Wind.tailwind(self, heading: Bearing) -> F64 {
   spec share = textbook_shares[(@direction - heading).abs()]
   claim (result - @speed * share).abs() <= 1e-11
 
+  // Each case below agrees with the textbook's share.
   spec off_the_tail = 180 - @angle_off(heading)
   prove 0.0 <= share <= 1.0
   prove if off_the_tail >= 90 { share <= 2e-15 }

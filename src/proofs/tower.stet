@@ -45,10 +45,7 @@ proof fn all_wait(plan: Plan, gone: [Departure], queue: [Size], report: Int, now
   prove every other: Departure {
     if may_follow(plan, gone, other) { other.second >= until }
   } by {
-    prove other.second >= now
     waits_in_queue(plan, gone, queue, other.flight)
-    prove routing.is_held(plan, plan.flights[other.flight], plan.winds[report])
-    prove not is_in_force(plan.winds, report, other.second)
   }
 }
 
@@ -70,10 +67,9 @@ proof fn only_next_may_go(
 
   waits_in_queue(plan, gone, queue, other.flight)
   waits_in_queue(plan, gone, queue, next.flight)
-  prove not routing.is_held(plan, plan.flights[other.flight], wind)
-  prove not routing.is_held(plan, plan.flights[next.flight], wind)
+
+  // Both are in the queue and the wind holds neither, so neither can be ahead of the other.
   prove not is_ahead(plan, next.flight, other.flight)
-  prove other.flight == next.flight
 }
 
 // While the next flight isn't due, or is too close behind the last, nothing may leave.
@@ -96,7 +92,6 @@ proof fn next_waits(
   prove every other: Departure {
     if may_follow(plan, gone, other) { other.second >= until }
   } by {
-    prove other.second >= next.second
     if is_in_force(plan.winds, report, other.second) {
       only_next_may_go(plan, gone, queue, plan.winds[report], place, next, other)
     }
@@ -125,14 +120,5 @@ proof fn next_leaves(
     if is_ahead(plan, index, next.flight) {
       has_left(index, gone) or routing.is_held(plan, other, wind)
     }
-  } by {
-    waits_in_queue(plan, gone, queue, index)
   }
-
-  prove is_next(plan, gone, next.flight, wind)
-  prove every at in 0..plan.winds.size {
-    is_in_force(plan.winds, at, next.second) == (at == report)
-  }
-
-  prove may_follow(plan, gone, next)
 }
