@@ -13,6 +13,9 @@
 4. One unbroken loud spell counts as exactly one event, however many aircraft made it.
 5. Loud and quiet seconds add up to the whole night, at every point.
 6. A neighborhood's longest quiet period is quiet at all of its points, and there's no longer one.
+7. A valid plan is flown, and no flight waits or is grounded when the rules would let it leave.
+8. The aircraft that are heard are the ones that left, each from its own second and on its own route.
+9. A neighborhood's peak is the highest level at any of its points, at the second when it was reached.
 
 ## Other rules
 - A tailwind exactly at the limit is allowed. Crosswind has no limit.
@@ -20,6 +23,7 @@
 - Flights go in scheduled order, and ties in the plan's order. A flight is only overtaken while the wind leaves it no runway.
 - A flight waits out `runway_change_spacing` for its best runway, even if the runway in use is still allowed.
 - A flight that's scheduled after the night's end is listed as grounded. One that no route could serve in any wind makes the plan invalid.
+- Grounded flights are listed in scheduled order.
 - The sky is empty when the night begins, and sound after its end isn't counted.
 - The wind only chooses runways. It doesn't bend a track, change a climb or carry sound.
 - An aircraft speeds up evenly to liftoff, then keeps its speed and rate of climb, and turns at once at each waypoint.

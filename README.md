@@ -84,18 +84,31 @@ A second is loud if its level is at or above the threshold. A bad plan, or a num
 
 ## What's proved
 
-- No departure has more tailwind than the limit, by the wind report in force as its roll begins. A wind from straight behind counts in full, and one from ahead or abeam not at all. How much an oblique tailwind counts for is only tested, for every direction and heading.
-- Each departure takes the most preferred runway that's within the limit, is long enough and has a route to its destination.
+Of the departures:
+
+- A plan is refused if it has one of these faults, and otherwise it's flown: wind reports that don't start at second 0 or don't get later; a noise table that's empty or doesn't get farther; a route with no runway or waypoint, or with another's runway and destination; a flight with no aircraft, or no route from a long enough runway.
+- No departure has more tailwind than the limit, by the wind report in force as its roll begins, and that's the tailwind it reports. A wind from straight behind counts in full, one from ahead or abeam not at all, and an oblique one by the cosine of its angle, to within 1e-11 knots.
+- Each departure takes the most preferred runway that's within the limit, is long enough and has a route to its destination. Among equals it takes the one most nearly into the wind, and then the route that's listed first.
 - No flight leaves before its time, after the night, or too soon behind the one ahead. Each is listed exactly once, as departed or as grounded.
-- Given a point's levels, each unbroken loud spell is exactly one event, loud and quiet seconds add up to the whole night, the peak is the highest level, and no quiet stretch is longer than the one that's reported.
-- A neighborhood is loud exactly when one of its points is, and its events, seconds and longest quiet period follow the same rules.
+- Flights leave in their turn, at the first second that those rules allow, and one is only overtaken while the wind holds it. Flights are only grounded when no further one could have left before morning.
+
+Of the sound:
+
+- The aircraft that are heard are exactly those that left: each once, from the second that it left, on its own route and with its own type's noise table.
+- At each second, a point's level comes from adding the energy of every aircraft that's under way, at that point's place and height, to the background's. Where one aircraft is, and how much of its energy arrives, is only tested.
+- Given a point's levels, each unbroken loud spell is exactly one event, loud and quiet seconds add up to the whole night, the peak is the highest level, and no quiet stretch is longer than the one that's reported. Of equal peaks or quiet periods, the earliest is reported.
+- A neighborhood is loud exactly when one of its points is, and its events, seconds and longest quiet period follow the same rules. Its peak is the highest level at any of its points, at the first second that one reached it.
+
+Flying a plan, `levels`, `listen` and `survey` always finish without a panic, given input that passes the checks below and enough memory. The proofs trust Stet's standard library, including its cosines, powers and logarithms.
 
 ## What's only tested
 
-- That a flight leaves as soon as the rules allow and in its turn, and isn't grounded needlessly. This is compared with a tower that tries every second.
-- The levels themselves: the climb, reading the noise tables, and adding overlapping aircraft as energy. These are compared with worked examples and a separate formula.
-- Averages, a neighborhood's peak, the tailwind figure that's reported, and how ties are broken.
-- Which plans are accepted, and that an accepted one runs without a panic.
-- Everything in hosts/cpp/, which has the C++ header, the office and their tests.
+- One aircraft's sound: its roll, climb and turns, its distance from a point, and reading its noise table. These are compared with worked examples, and at random airports with a separate model, to within 1e-9 dB.
+- The formula for an average, in the same way. It's proved to be given that point's levels.
+- That rounding stays small, and that no level is NaN or below the background. The proofs would count a NaN as quiet.
+- Which fault a refusal names, and the order of the grounded flights.
+- Everything in hosts/cpp/, which has the C++ header, the office and their tests, and that threads can share a night.
 
-Each number's range is checked at run time, as it comes in.
+## What's checked at run time
+
+Each number's range is checked as it comes in, and so is that a neighborhood has at least one point.
