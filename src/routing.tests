@@ -51,3 +51,12 @@ test "of two runways with the wind on the same side, the one that's more nearly 
   expect runway_for(night, flight_at(0), wind_from(291, 2.0)) == eastward
   expect runway_for(night, flight_at(0), wind_from(289, 2.0)) == westward
 }
+
+test "in a calm, no runway points into the wind, so a flight takes the first route" {
+  var night = calm_plan([])
+  night.runways[westward].rank = night.runways[eastward].rank
+  expect runway_for(night, flight_at(0), wind_from(each(0, 90, 270), 0.0)) == westward
+
+  // The lightest breeze does have a direction.
+  expect runway_for(night, flight_at(0), wind_from(90, 0.01)) == eastward
+}
