@@ -53,6 +53,12 @@ pub fn choose(plan: Plan, flight: Flight, wind: Wind) -> Size? {
   best
 }
 
+// Only the air decides who is flown over, and not the way that its report is written.
+pub proof fn same_air_same_route(plan: Plan, flight: Flight, one: Wind, other: Wind) {
+  require plan.is_flyable(), flight.aircraft < plan.aircraft.size, one.is_same_air(other)
+  claim choose(plan, flight, one) == choose(plan, flight, other)
+}
+
 fn is_usable(plan: Plan, route: Route, flight: Flight, wind: Wind) -> Bool {
   claim result == is_allowed(plan, route, flight, wind)
 

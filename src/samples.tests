@@ -64,7 +64,8 @@ pub fn calm_plan(flights: [Flight]) -> Plan {
   }
 }
 
-// Five minutes at an airport where nothing is round or straight, and runways often tie.
+// Five minutes at an airport where nothing is round or straight, runways often tie, and the wind
+// sometimes drops altogether.
 pub fn random_plan(seed: u32) -> Plan {
   var rng = random.new(seed)
   var night = Plan {
@@ -96,7 +97,8 @@ pub fn random_plan(seed: u32) -> Plan {
 
   var since = 0
   while since < 320 {
-    night.winds.push(wind_from(rng.below(361), 15.0 * rng.float(), since))
+    speed = if rng.below(6) == 0 { 0.0 } else { 15.0 * rng.float() }
+    night.winds.push(wind_from(rng.below(361), speed, since))
     since += 1 + rng.below(100)
   }
 

@@ -57,7 +57,8 @@ fn model_board(plan: Plan) -> List<(Int, Int, Int)> {
         if route.destination == flight.destination
             and fits
             and tailwind <= plan.tailwind_limit + 1e-9 {
-          millionths = (1e6 * from_behind).round().to_int() else panic("it's a cosine")
+          share = if wind.speed > 0.0 { tailwind / wind.speed } else { 0.0 }
+          millionths = (1e6 * share).round().to_int() else panic("it's a cosine")
           options.push((flight.scheduled, index, runway.rank, millionths, listed))
         }
       }

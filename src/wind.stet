@@ -44,6 +44,11 @@ pub fn Wind.tailwind(self, heading: Bearing) -> F64 {
   }
 }
 
+// True if two reports describe the same movement of the air, however they're written.
+pub spec fn Wind.is_same_air(self, other: Wind) -> Bool {
+  @speed == other.speed and (@speed == 0.0 or (@direction - other.direction) % 360 == 0)
+}
+
 // By the degree. The prover can look through a table, but it can't follow a call of `cos`.
 const cosines: List<F64> = List.filled_by(90, degrees => F64(degrees).to_radians().cos())
 
