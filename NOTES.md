@@ -16,10 +16,11 @@
 7. A valid plan is flown, and no flight waits or is grounded when the rules would let it leave.
 8. The aircraft that are heard are the ones that left, each from its own second and on its own route.
 9. A neighborhood's peak is the highest level at any of its points, at the second when it was reached.
+10. Two reports of the same wind, such as two calms, give a flight the same route.
 
 ## Other rules
 - A tailwind exactly at the limit is allowed. Crosswind has no limit.
-- Between allowed runways of the same rank, a flight takes the one that points most nearly into the wind, and then the one whose route is listed first.
+- Between allowed runways of the same rank, a flight takes the one that points most nearly into the wind, and then the one whose route is listed first. A wind of 0 knots has no direction, so then only the order of the routes counts.
 - Flights go in scheduled order, and ties in the plan's order. A flight is only overtaken while the wind leaves it no runway.
 - A flight waits out `runway_change_spacing` for its best runway, even if the runway in use is still allowed.
 - A flight that's scheduled after the night's end is listed as grounded. One that no route could serve in any wind makes the plan invalid.

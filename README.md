@@ -88,7 +88,7 @@ Of the departures:
 
 - A plan is refused if it has one of these faults, and otherwise it's flown: wind reports that don't start at second 0 or don't get later; a noise table that's empty or doesn't get farther; a route with no runway or waypoint, or with another's runway and destination; a flight with no aircraft, or no route from a long enough runway.
 - No departure has more tailwind than the limit, by the wind report in force as its roll begins, and that's the tailwind it reports. A wind from straight behind counts in full, one from ahead or abeam not at all, and an oblique one by the cosine of its angle, to within 1e-11 knots.
-- Each departure takes the most preferred runway that's within the limit, is long enough and has a route to its destination. Among equals it takes the one most nearly into the wind, and then the route that's listed first.
+- Each departure takes the most preferred runway that's within the limit, is long enough and has a route to its destination. Among equals it takes the one most nearly into the wind, and then the route that's listed first. The direction that's given for a wind of 0 knots makes no difference.
 - No flight leaves before its time, after the night, or too soon behind the one ahead. Each is listed exactly once, as departed or as grounded.
 - Flights leave in their turn, at the first second that those rules allow, and one is only overtaken while the wind holds it. Flights are only grounded when no further one could have left before morning.
 

@@ -24,12 +24,13 @@ pub spec fn is_best(plan: Plan, index: Int, flight: Flight, wind: Wind) -> Bool 
   }
 }
 
-// Rank decides, then which runway points most nearly into the wind, and then the routes' order.
+// Rank decides, then which runway points most nearly into the wind, if there is any, and then the
+// routes' order.
 spec fn is_preferred(runway: Runway, rival: Runway, wind: Wind, is_listed_first: Bool) -> Bool {
   if runway.rank != rival.rank { return runway.rank < rival.rank }
 
   (angle, rival_angle) = (wind.angle_off(runway.heading), wind.angle_off(rival.heading))
-  if angle != rival_angle { angle < rival_angle } else { is_listed_first }
+  if wind.speed > 0.0 and angle != rival_angle { angle < rival_angle } else { is_listed_first }
 }
 
 // Returns the index of the route to take, or none if the flight has to wait for another wind.
@@ -68,5 +69,7 @@ fn is_usable(plan: Plan, route: Route, flight: Flight, wind: Wind) -> Bool {
 
 fn order(plan: Plan, route: Route, wind: Wind) -> (Int, Int) {
   runway = plan.runways[route.runway]
-  (runway.rank, wind.angle_off(runway.heading))
+
+  // A calm's report still names a direction, but there's no wind to point into.
+  (runway.rank, if wind.speed == 0.0 { 0 } else { wind.angle_off(runway.heading) })
 }

@@ -3,7 +3,7 @@
 import ./units { Bearing, Knots, Second }
 
 // The wind from the second `since` until the next report. As in a weather report, `direction` is
-// where it blows from.
+// where it blows from. It's ignored in a calm, which is a speed of 0.
 pub data Wind { since: Second, direction: Bearing, speed: Knots }
 
 // The degrees between an aircraft's nose and the wind: 0 for a headwind, and 180 for a tailwind.
