@@ -90,12 +90,12 @@ Of the departures:
 - No departure has more tailwind than the limit, by the wind report in force as its roll begins, and that's the tailwind it reports. A wind from straight behind counts in full, one from ahead or abeam not at all, and an oblique one by the cosine of its angle, to within 1e-11 knots.
 - Each departure takes the most preferred runway that's within the limit, is long enough and has a route to its destination. Among equals it takes the one most nearly into the wind, and then the route that's listed first. The direction that's given for a wind of 0 knots makes no difference.
 - No flight leaves before its time, after the night, or too soon behind the one ahead. Each is listed exactly once, as departed or as grounded.
-- Flights leave in their turn, at the first second that those rules allow, and one is only overtaken while the wind holds it. Flights are only grounded when no further one could have left before morning.
+- Flights leave in their turn, at the first second that those rules allow, and one is only overtaken while the wind holds it. Flights are only grounded when those rules let no further one leave before morning. That includes waiting out a change to the preferred runway, even though the one in use is still allowed.
 
 Of the sound:
 
-- The aircraft that are heard are exactly those that left: each once, from the second that it left, on its own route and with its own type's noise table.
-- At each second, a point's level comes from adding the energy of every aircraft that's under way, at that point's place and height, to the background's. Where one aircraft is, and how much of its energy arrives, is only tested.
+- The sound is worked out from exactly the flights that left: each once, from the second that it left, with its own route and its own type's noise table.
+- At each second, a point's level comes from adding the energy of every aircraft that's under way, at that point's place and height, to the background's. Where one aircraft is, how long it's under way, and how much of its energy arrives, are only tested.
 - Given a point's levels, each unbroken loud spell is exactly one event, loud and quiet seconds add up to the whole night, the peak is the highest level, and no quiet stretch is longer than the one that's reported. Of equal peaks or quiet periods, the earliest is reported.
 - A neighborhood is loud exactly when one of its points is, and its events, seconds and longest quiet period follow the same rules. Its peak is the highest level at any of its points, at the first second that one reached it.
 
@@ -103,7 +103,7 @@ Flying a plan, `levels`, `listen` and `survey` always finish without a panic, gi
 
 ## What's only tested
 
-- One aircraft's sound: its roll, climb and turns, its distance from a point, and reading its noise table. These are compared with worked examples, and at random airports with a separate model, to within 1e-9 dB.
+- One aircraft's sound: its roll, climb and turns, when it reaches its route's end, its distance from a point, and reading its noise table. These are compared with worked examples, and at random airports with a separate model, to within 1e-9 dB.
 - The formula for an average, in the same way. It's proved to be given that point's levels.
 - That rounding stays small, and that no level is NaN or below the background. The proofs would count a NaN as quiet.
 - Which fault a refusal names, and the order of the grounded flights.
