@@ -1,15 +1,8 @@
 # Notes
 
 ## Open questions
-- **When is a neighborhood quiet?** The spec doesn't say how its listening points add up. Here it's quiet only while all of them are, so one aircraft that's loud at one end and then, without a break, at the other is one event.
-- **Does a short lull split an event?** Here "unbroken" is literal: one quiet second ends an event, and one loud second is an event.
-- **What if the wind changes during a takeoff roll?** The limit is judged by the wind at the second when the roll begins, and a takeoff isn't abandoned.
-- **Can two runways be used at once?** Not here. Nothing says which runways cross or share a strip, so all departures are spaced as one stream.
 - **Should an aircraft fly on after its last waypoint?** Here it falls silent, with no warning. A route that ends 2 km short of a home gives it no event and a peak of 55 dB, where the whole route gives one event and 74 dB. It could keep its last heading instead.
 - **May a route's waypoints include the runway?** Here they're flown after the runway's end. So a line from a map that begins where the roll does makes the aircraft double back, and a home behind the runway counts two events for one flight. Such a route could be refused, or those waypoints skipped.
-- **Is the preferred runway worth a wait?** Here a flight waits out `runway_change_spacing` for its best runway, even if the one in use is still allowed. That holds up the queue, and near morning it can ground the flight. It could take the runway in use instead.
-- **Should a crosswind stop a takeoff?** The spec only limits tailwind, so here a flight leaves in 80 knots from the side.
-- **What if a point is loud without any aircraft?** Here a background at the threshold makes the whole night one event, for that point and its neighborhood, however many flights pass. Events could be counted from the aircraft's sound alone.
 
 ## Rules that must always hold
 1. No aircraft takes off with more tailwind than the limit, whichever runway is preferred.
@@ -25,7 +18,11 @@
 
 ## Other rules
 - A tailwind exactly at the limit is allowed.
+- The tailwind is judged by the wind at the second when the roll begins, and a takeoff is never abandoned.
+- A crosswind never stops a takeoff, however strong it is.
 - Between allowed runways of the same rank, a flight takes the one that points most nearly into the wind, and then the one whose route is listed first. A wind of 0 knots has no direction, so then only the order of the routes counts.
+- All departures are spaced as one stream, so two runways are never used at once.
+- A flight waits out `runway_change_spacing` for its best runway, even if the one in use is still allowed. That holds up the queue, and near morning it can ground the flight.
 - Flights go in scheduled order, and ties in the plan's order. A flight is only overtaken while the wind leaves it no runway.
 - A flight that's scheduled after the night's end is listed as grounded. One that no route could serve in any wind makes the plan invalid.
 - Grounded flights are listed in scheduled order.
@@ -35,4 +32,7 @@
 - A noise table is interpolated in decibels against the logarithm of distance. Nearer than its first row the level is that row's, and beyond its last it falls 6 dB for each doubling.
 - Sound is sampled once a second, from where the aircraft is then. It takes no time to arrive, and nothing shields or reflects it.
 - Every level includes the point's background.
+- A point whose background is at or above the threshold is loud all night. That's one event, for it and for its neighborhood, however many flights pass.
+- One quiet second ends an event, and one loud second is an event.
+- A neighborhood is quiet only while all of its points are. So an aircraft that's loud at one end and then, without a break, at the other is one event.
 - The quiet before the first event and after the last counts as a quiet period. Of equal peaks or quiet periods, the earliest is reported.

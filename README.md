@@ -82,6 +82,8 @@ dist/example
 
 A second is loud if its level is at or above the threshold. A bad plan, or a number that's out of range, throws `nightnoise::Error`. dist/c/nightnoise.h describes each field and its range. A night may last up to 24 hours, and threads may share one. A point takes about 0.5 ms in the sample town, and 8 ms for a full day of heavy traffic.
 
+Keep the threshold above every point's background. A point whose background is at or above it is loud all night, so that point and its whole neighborhood get one event and no quiet period, however many flights pass.
+
 Begin a route's waypoints after the runway's end, or the aircraft will turn back for them. End them some tens of kilometers past the town, since time and memory grow with a route's length. With 1,200 flights on routes of 1,000 km, a point takes nearly a second.
 
 ## What's proved

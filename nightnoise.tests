@@ -71,6 +71,13 @@ test "a background at the threshold makes the whole night one event" (background
   expect (heard.events, heard.loud_seconds) == (1, 3600)
 }
 
+test "one point with a background at the threshold leaves its neighborhood no quiet" {
+  by_the_highway = ListeningPoint { ..home_at(-3000.0), background: 60.0 }
+  night = Night.fly(calm_plan([flight_at(100), flight_at(2000)]))
+  heard = night.survey([home_at(5000.0), by_the_highway], 60.0).exposure
+  expect heard.events == 1 and heard.longest_quiet is none
+}
+
 test "a bad plan isn't flown" {
   expect Night.fly(calm_plan([flight_at(0, jet, destination: 99)])) fails :no_route(0)
 }

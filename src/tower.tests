@@ -41,6 +41,20 @@ test "a flight is grounded if the wind, the queue or its schedule keeps it past 
   expect sequence(night).grounded == [1, 3, 0]
 }
 
+test "neither a crosswind nor a tailwind that rises during the roll stops a takeoff" {
+  var night = calm_plan([flight_at(10, jet, island)])
+  night.winds = [wind_from(0, 80.0), wind_from(270, 40.0, since: 11)]
+  expect board(night) == [(0, 10, eastward)]
+}
+
+test "a flight waits for the preferred runway, even if that grounds it" {
+  var night = calm_plan([flight_at(0), flight_at(60)])
+  night.winds = [wind_from(270, 10.0), wind_from(0, 0.0, since: 1)]
+  expect board(night) == [(0, 0, westward), (1, 100, eastward)]
+  night.seconds = 100
+  expect sequence(night).grounded == [1]
+}
+
 // A plain tower, which looks at every flight and every route at every second.
 fn model_board(plan: Plan) -> List<(Int, Int, Int)> {
   var left = List<(Int, Int, Int)>()
