@@ -23,26 +23,81 @@ pub fn track(
   waypoints: [Point],
   max_seconds: Int,
 ) -> List<Position> {
-  var positions = List<Position>(), from = Position.over(runway.start, 0.0), behind = 0.0
-  for to in [far_end(runway)] + waypoints.map(point => Position.over(point, 0.0)) {
-    length = from.distance_to(to)
-    while positions.size < max_seconds {
-      (distance, height) = progress(aircraft, F64(positions.size))
-      if distance >= behind + length { break }
+  claim result.size >= max_seconds or has_ended(aircraft, runway, waypoints, result.size)
+  claim every second in 0..result.size { not has_ended(aircraft, runway, waypoints, second) }
 
-      share = (distance - behind) / length
-      positions.push(Position {
-        east: from.east + share * (to.east - from.east),
-        north: from.north + share * (to.north - from.north),
-        height,
-      })
+  var positions = List<Position>()
+  legs = legs_of(runway, waypoints)
+  for leg in legs {
+    invariant every second in 0..positions.size {
+      not has_ended(aircraft, runway, waypoints, second)
     }
 
-    behind += length
-    from = to
+    while positions.size < max_seconds {
+      (distance, height) = progress(aircraft, F64(positions.size))
+      if distance >= leg.end { break }
+      positions.push(leg.position_at(distance, height))
+    }
   }
 
   positions
+}
+
+// True if the flight is over, this many seconds after its roll began.
+spec fn has_ended(aircraft: Aircraft, runway: Runway, waypoints: [Point], seconds: Int) -> Bool {
+  is_past_the_end(runway, waypoints, progress(aircraft, F64(seconds)).0)
+}
+
+spec fn is_past_the_end(runway: Runway, waypoints: [Point], distance: F64) -> Bool {
+  distance >= length_through(runway, waypoints)
+}
+
+// The meters from the start of the runway, along all of it, and through each of these waypoints.
+spec fn length_through(runway: Runway, waypoints: [Point]) -> F64 {
+  last = waypoints.last() else return Position.over(runway.start, 0.0).distance_to(far_end(runway))
+  before = waypoints[..waypoints.size - 1]
+  length_through(runway, before) + end_of(runway, before).distance_to(Position.over(last, 0.0))
+}
+
+spec fn end_of(runway: Runway, waypoints: [Point]) -> Position {
+  last = waypoints.last() else return far_end(runway)
+  Position.over(last, 0.0)
+}
+
+// A straight part of a flight, with the meters that have been covered at its start and at its end.
+type Leg { from: Position, to: Position, start: F64, end: F64 }
+
+fn Leg.position_at(self, distance: F64, height: F64) -> Position {
+  share = (distance - @start) / (@end - @start)
+  Position {
+    east: @from.east + share * (@to.east - @from.east),
+    north: @from.north + share * (@to.north - @from.north),
+    height,
+  }
+}
+
+fn legs_of(runway: Runway, waypoints: [Point]) -> List<Leg> {
+  claim result.size > 0
+  claim identical(result[result.size - 1].end, length_through(runway, waypoints))
+  claim every leg in result {
+    leg.end <= length_through(runway, waypoints) or length_through(runway, waypoints).is_nan()
+  }
+
+  (from, runway_end) = (Position.over(runway.start, 0.0), far_end(runway))
+  var last = Leg { from, to: runway_end, start: 0.0, end: from.distance_to(runway_end) }
+  var legs: List<Leg> = [last]
+  for done, point in waypoints {
+    invariant legs.size > 0 and identical(legs[legs.size - 1], last)
+    invariant identical(last.to, end_of(runway, waypoints[..done]))
+    invariant identical(last.end, length_through(runway, waypoints[..done]))
+    invariant every leg in legs { leg.end <= last.end or last.end.is_nan() }
+
+    to = Position.over(point, 0.0)
+    last = Leg { from: last.to, to, start: last.end, end: last.end + last.to.distance_to(to) }
+    legs.push(last)
+  }
+
+  legs
 }
 
 fn far_end(runway: Runway) -> Position {

@@ -142,10 +142,24 @@ fn model_level(rows: [NoiseRow], distance: F64) -> F64 {
 }
 
 test "at any airport, levels and their average agree with following each flight" (seed: u32) {
-  night = random_plan(seed)
+  expect_as_modeled(random_plan(seed), ~seed)
+}
+
+test "a flight that lasts for minutes, hours or all day is heard to its end" {
+  var night = calm_plan([flight_at(0)])
+  night.seconds = 86_400
+
+  // Each leg is 10 km, or 100 seconds.
+  night.routes[to_the_east].waypoints =
+    List.filled_by(each(5, 50, 1000), at => point(12_050.0, 10_000.0 * F64(at % 2)))
+  expect_as_modeled(night, 0)
+}
+
+// Compares the library with the model, at a home that the seed chooses.
+fn expect_as_modeled(night: Plan, seed: u32) {
   departures = tower.sequence(night).departures
 
-  var rng = random.new(~seed)
+  var rng = random.new(seed)
   place = random_point(edit rng)
   home = ListeningPoint {
     place,
