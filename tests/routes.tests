@@ -58,3 +58,19 @@ test "an aircraft is heard to the end of a long route" {
   expect peak(night, home) == (32.78, 1663)
   expect last_heard(night, home) == 1797
 }
+
+test "an aircraft flies on over a home that its route stops short of" {
+  (last_east, silent_after) = each((4000.0, 974), (40_000.0, 1091))
+  (night, home) = (night_along([(last_east, 0.0)]), home_at(6000.0, 0.0))
+  expect events(night, home) == [(675, 707)]
+  expect peak(night, home) == (74.49, 691)
+  expect last_heard(night, home) == silent_after
+}
+
+test "an aircraft flies on in the direction of the last leg that has any length" {
+  night = night_along([(4000.0, 0.0), (4000.0, 1000.0), (4000.0, 1000.0)])
+  home = home_at(4000.0, 4000.0)
+  expect events(night, home) == [(700, 729)]
+  expect peak(night, home) == (69.4, 714)
+  expect last_heard(night, home) == 974
+}
