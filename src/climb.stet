@@ -45,11 +45,8 @@ pub fn track(
 
 // True if the flight is over, this many seconds after its roll began.
 spec fn has_ended(aircraft: Aircraft, runway: Runway, waypoints: [Point], seconds: Int) -> Bool {
-  is_past_the_end(runway, waypoints, progress(aircraft, F64(seconds)).0)
-}
-
-spec fn is_past_the_end(runway: Runway, waypoints: [Point], distance: F64) -> Bool {
-  distance >= length_through(runway, waypoints)
+  (distance, _) = progress(aircraft, F64(seconds))
+  distance >= length_through(runway, waypoints) and distance >= 30_000.0
 }
 
 // The meters from the start of the runway, along all of it, and through each of these waypoints.

@@ -83,7 +83,7 @@ pub fn random_plan(seed: u32) -> Plan {
   night.runways[0].length = 3000.0
   for runway in 0..night.runways.size {
     for destination in [city, island] {
-      waypoints = List.filled_by(1 + rng.below(3), _ => random_point(edit rng))
+      waypoints = random_waypoints(edit rng)
       if runway == 0 or rng.below(3) > 0 {
         night.routes.push(Route { runway, destination, waypoints })
       }
@@ -107,6 +107,18 @@ pub fn random_plan(seed: u32) -> Plan {
 
 pub fn random_point(edit rng: random.Rng) -> Point {
   point(8000.0 * rng.float() - 4000.0, 8000.0 * rng.float() - 4000.0)
+}
+
+// A line of less than 30 km or more, in which some waypoints are given twice.
+fn random_waypoints(edit rng: random.Rng) -> List<Point> {
+  var waypoints = List<Point>()
+  for _ in 0..1 + rng.below(8) {
+    waypoint = random_point(edit rng)
+    waypoints.push(waypoint)
+    if rng.below(4) == 0 { waypoints.push(waypoint) }
+  }
+
+  waypoints
 }
 
 fn random_runway(edit rng: random.Rng) -> Runway {

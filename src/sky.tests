@@ -51,10 +51,10 @@ test "a hill is nearer to an aircraft overhead, and a valley is farther" {
   expect sky.levels(below)[60].round_to(2) == level
 }
 
-test "before a flight and after its route's end, the level is exactly the background" {
+test "before a flight and after its end, the level is exactly the background" {
   heard =
     sky_of([(jet, to_the_east, 50)]).levels(ListeningPoint { ..by_the_fence, background: 33.3 })
-  for second, level in heard { expect (level == 33.3) == not 50 <= second <= 260 }
+  for second, level in heard { expect (level == 33.3) == not 50 <= second <= 359 }
 }
 
 test "a flight in the last second is heard for that second" {
@@ -78,7 +78,7 @@ fn Takeoff.model_energy(self, now: Int, east: F64, north: F64) -> F64 {
   acceleration = 100.0 * 100.0 / (2.0 * roll)
   rolling = min(t, 100.0 / acceleration)
   gone = acceleration * rolling * rolling / 2.0 + 100.0 * (t - rolling)
-  if t < 0.0 or gone > 20_050.0 { return 0.0 }
+  if t < 0.0 or gone >= 30_000.0 { return 0.0 }
 
   along = if @goes_west { 2000.0 - gone } else { gone }
   distance = (along - east).hypot(north).hypot(climb_rate * (t - rolling))
@@ -114,22 +114,31 @@ fn model_position(plan: Plan, left: Departure, now: Int) -> (F64, F64, F64)? {
   t = F64(now - left.second)
   acceleration = aircraft.speed * aircraft.speed / (2.0 * aircraft.roll)
   rolling = min(t, aircraft.speed / acceleration)
-  var to_go = acceleration * rolling * rolling / 2.0 + aircraft.speed * (t - rolling)
+  gone = acceleration * rolling * rolling / 2.0 + aircraft.speed * (t - rolling)
+  height = aircraft.climb_rate * (t - rolling)
 
   runway = plan.runways[left.runway]
+  waypoints = plan.routes[left.route].waypoints
+  var to_go = gone
   var east: F64 = runway.start.east, north: F64 = runway.start.north
   var course = F64(runway.heading).to_radians(), leg: F64 = runway.length, passed = 0
   loop {
     east += min(to_go, leg) * course.sin()
     north += min(to_go, leg) * course.cos()
-    if to_go < leg { return (east, north, aircraft.climb_rate * (t - rolling)) }
+    if to_go < leg { return (east, north, height) }
 
     to_go -= leg
-    next = try plan.routes[left.route].waypoints.get(passed)
-    course = (next.east - east).atan2(next.north - north)
+    next = waypoints.get(passed) else break
     leg = (next.east - east).hypot(next.north - north)
+    if passed == 0 or next != waypoints[passed - 1] {
+      course = (next.east - east).atan2(next.north - north)
+    }
+
     passed += 1
   }
+
+  if gone >= 30_000.0 { return none }
+  (east + to_go * course.sin(), north + to_go * course.cos(), height)
 }
 
 fn model_level(rows: [NoiseRow], distance: F64) -> F64 {
@@ -142,7 +151,8 @@ fn model_level(rows: [NoiseRow], distance: F64) -> F64 {
 }
 
 test "at any airport, levels and their average agree with following each flight" (seed: u32) {
-  expect_as_modeled(random_plan(seed), ~seed)
+  // This leaves the slowest aircraft time to finish its flight.
+  expect_as_modeled(Plan { ..random_plan(seed), seconds: 1000 }, ~seed)
 }
 
 test "a flight that lasts for minutes, hours or all day is heard to its end" {
