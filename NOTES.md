@@ -1,7 +1,6 @@
 # Notes
 
 ## Open questions
-- **Should an aircraft fly on after its last waypoint?** Here it falls silent, with no warning. A route that ends 2 km short of a home gives it no event and a peak of 55 dB, where the whole route gives one event and 74 dB. It could keep its last heading instead.
 - **May a route's waypoints include the runway?** Here they're flown after the runway's end. So a line from a map that begins where the roll does makes the aircraft double back, and a home behind the runway counts two events for one flight. Such a route could be refused, or those waypoints skipped.
 
 ## Rules that must always hold
@@ -15,6 +14,7 @@
 8. The aircraft that are heard are the ones that left, each from its own second and on its own route.
 9. A neighborhood's peak is the highest level at any of its points, at the second when it was reached.
 10. Two reports of the same wind, such as two calms, give a flight the same route.
+11. An aircraft is heard from the start of its roll until it has both passed its last waypoint and covered 30 km, or the night ends.
 
 ## Other rules
 - A tailwind exactly at the limit is allowed.

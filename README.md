@@ -42,7 +42,6 @@ int main() {
       // The lowest rank is preferred.
       .runways = {{.start = {0, 0}, .heading = 90, .length = 2500, .rank = 1},
                   {.start = {2500, 0}, .heading = 270, .length = 2500, .rank = 2}},
-      // An aircraft isn't heard after its last waypoint, so put that well beyond the town.
       .routes = {{.runway = 0, .destination = 1, .waypoints = {{40000, 0}}},
                  {.runway = 1, .destination = 1, .waypoints = {{-40000, 0}}}},
       .aircraft = {{.roll = 1800, .speed = 85, .climb_rate = 11, .spacing = 90,
@@ -84,7 +83,9 @@ A second is loud if its level is at or above the threshold. A bad plan, or a num
 
 Keep the threshold above every point's background. A point whose background is at or above it is loud all night, so that point and its whole neighborhood get one event and no quiet period, however many flights pass.
 
-Begin a route's waypoints after the runway's end, or the aircraft will turn back for them. End them some tens of kilometers past the town, since time and memory grow with a route's length. With 1,200 flights on routes of 1,000 km, a point takes nearly a second.
+Begin a route's waypoints after the runway's end, or the aircraft will turn back for them.
+
+An aircraft that passes its last waypoint before it has covered 30 km over the ground, counted from the start of its roll, flies straight on until it has. It keeps its speed, its rate of climb and the direction of the last leg that has any length, which may be the runway. A route of 30 km or more ends at its last waypoint, so draw it past any home that's farther out. Time and memory grow with a route's length. With 1,200 flights on routes of 1,000 km, a point takes nearly a second.
 
 ## What's proved
 

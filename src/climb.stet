@@ -15,8 +15,20 @@ pub fn Position.distance_to(self, other: Position) -> F64 {
   (east * east + north * north + up * up).sqrt()
 }
 
-// Returns where the aircraft is at each second, from the start of its roll until it has passed the
-// last waypoint, or for `max_seconds` if that's sooner.
+// In radians, clockwise from north.
+fn Position.heading_to(self, other: Position) -> F64 {
+  (other.east - @east).atan2(other.north - @north)
+}
+
+fn Position.ahead(self, heading: F64, meters: F64) -> Position {
+  Position { ..self, east: @east + meters * heading.sin(), north: @north + meters * heading.cos() }
+}
+
+// The least that a flight covers, in meters over the ground. A line on a map may stop much sooner.
+const shortest_flight = 30_000.0
+
+// Returns where the aircraft is at each second, from the start of its roll until it has both passed
+// the last waypoint and covered 30 km, or for `max_seconds` if that's sooner.
 pub fn track(
   aircraft: Aircraft,
   runway: Runway,
@@ -27,7 +39,7 @@ pub fn track(
   claim every second in 0..result.size { not has_ended(aircraft, runway, waypoints, second) }
 
   var positions = List<Position>()
-  legs = legs_of(runway, waypoints)
+  legs = flown_legs(runway, waypoints)
   for leg in legs {
     invariant every second in 0..positions.size {
       not has_ended(aircraft, runway, waypoints, second)
@@ -73,37 +85,51 @@ fn Leg.position_at(self, distance: F64, height: F64) -> Position {
   }
 }
 
-fn legs_of(runway: Runway, waypoints: [Point]) -> List<Leg> {
+// Returns the legs that are drawn, and one that goes straight on if those are too short.
+fn flown_legs(runway: Runway, waypoints: [Point]) -> List<Leg> {
+  var legs = drawn_legs(runway, waypoints)
+  last = legs[legs.size - 1]
+  if last.end < shortest_flight {
+    heading = match legs[1..].last_where(leg => leg.from != leg.to) {
+      some(leg) => leg.from.heading_to(leg.to)
+      none => F64(runway.heading).to_radians()
+    }
+
+    to = last.to.ahead(heading, shortest_flight - last.end)
+    legs.push(Leg { from: last.to, to, start: last.end, end: shortest_flight })
+  }
+
+  legs
+}
+
+// Returns the runway, and then a leg to each waypoint.
+fn drawn_legs(runway: Runway, waypoints: [Point]) -> List<Leg> {
   claim result.size > 0
   claim identical(result[result.size - 1].end, length_through(runway, waypoints))
+
+  // The length is never NaN, but the prover can't tell that of a sine.
   claim every leg in result {
     leg.end <= length_through(runway, waypoints) or length_through(runway, waypoints).is_nan()
   }
 
   (from, runway_end) = (Position.over(runway.start, 0.0), far_end(runway))
   var last = Leg { from, to: runway_end, start: 0.0, end: from.distance_to(runway_end) }
-  var legs: List<Leg> = [last]
+  var legs = List<Leg>()
   for done, point in waypoints {
-    invariant legs.size > 0 and identical(legs[legs.size - 1], last)
     invariant identical(last.to, end_of(runway, waypoints[..done]))
     invariant identical(last.end, length_through(runway, waypoints[..done]))
     invariant every leg in legs { leg.end <= last.end or last.end.is_nan() }
 
+    legs.push(last)
     to = Position.over(point, 0.0)
     last = Leg { from: last.to, to, start: last.end, end: last.end + last.to.distance_to(to) }
-    legs.push(last)
   }
 
-  legs
+  legs + [last]
 }
 
 fn far_end(runway: Runway) -> Position {
-  heading = F64(runway.heading).to_radians()
-  Position {
-    east: runway.start.east + runway.length * heading.sin(),
-    north: runway.start.north + runway.length * heading.cos(),
-    height: 0.0,
-  }
+  Position.over(runway.start, 0.0).ahead(F64(runway.heading).to_radians(), runway.length)
 }
 
 // Returns the distance covered over the ground, and the height. The aircraft speeds up evenly from

@@ -18,7 +18,23 @@ test "an aircraft rolls, lifts off, and turns only past the runway's end" {
   expect flown[20].rounded() == (1000.0, 0.0, 0.0)
   expect flown[30].rounded() == (2000.0, 0.0, 100.0)
   expect flown[60].rounded() == (2000.0, 3000.0, 400.0)
-  expect flown.size == 61
+  expect flown.size == 310
+}
+
+test "a flight ends as it covers 30 km or passes its last waypoint, whichever is later" {
+  (north, seconds) = each((3050.0, 310), (29_999.0, 310), (30_000.0, 310), (30_001.0, 311))
+  expect track(jet, toward(0), [point(0.0, north)], 1000).size == seconds
+}
+
+test "past its last waypoint, an aircraft keeps its speed, its climb and its direction" {
+  flown = track(jet, toward(90), [point(2000.0, 3000.0), point(1700.0, 2600.0)], 1000)
+  expect flown[65].rounded() == (1700.0, 2600.0, 450.0)
+  expect flown[165].rounded() == (-4300.0, -5400.0, 1450.0)
+}
+
+test "even the shortest leg gives an aircraft its direction" {
+  waypoints = [point(4000.0, 0.0), point(4000.0, each(1e-3, 1e-160, 5e-324))]
+  expect track(jet, toward(90), waypoints, 1000)[60].rounded() == (4000.0, 1000.0, 400.0)
 }
 
 test "headings go clockwise from north" {

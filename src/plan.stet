@@ -16,7 +16,7 @@ pub data Runway {
 }
 
 // The way from one runway toward one destination. It goes straight down the whole runway, and then
-// through each waypoint. An aircraft isn't heard after the last, so put that well beyond the town.
+// through each waypoint. If that's less than 30 km, the aircraft flies straight on for the rest.
 pub data Route {
   runway: Size,
   // Any number that the caller chooses, for a destination or a group of them.
@@ -133,7 +133,8 @@ pub fn Plan.validate(self) fails BadPlan {
 
     if route.runway >= @runways.size { fail :unknown_runway(at) }
 
-    // Its aircraft would fall silent at the runway's end, and the town would seem to sleep well.
+    // Its line was probably left out, and flying straight on would put the noise in the wrong
+    // place.
     if route.waypoints.is_empty() { fail :no_waypoints(at) }
 
     // It would never be flown, and nothing would say so.
