@@ -74,3 +74,27 @@ test "an aircraft flies on in the direction of the last leg that has any length"
   expect peak(night, home) == (69.4, 714)
   expect last_heard(night, home) == 974
 }
+
+test "a line that begins where the roll does isn't flown twice" {
+  (night, home) = (night_along([(0.0, 0.0), (2500.0, 0.0), (40_000.0, 0.0)]), home_at(-500.0, 0.0))
+  expect events(night, home) == [(600, 631)]
+  expect night.levels(home) == night_along([(40_000.0, 0.0)]).levels(home)
+}
+
+test "if all of a line is on the runway, the aircraft flies straight on from there" {
+  (night, home) = (night_along([(0.0, 0.0), (2500.0, 0.0)]), home_at(6000.0, 0.0))
+  expect events(night, home) == [(675, 707)]
+  expect peak(night, home) == (74.49, 691)
+  expect last_heard(night, home) == 974
+}
+
+test "a waypoint is skipped 99 meters from the runway, and flown at 101" {
+  (north, silent_after) = each((99.0, 1091), (101.0, 1127))
+  night = night_along([(1000.0, north), (40_000.0, 0.0)])
+  expect last_heard(night, home_at(-500.0, 0.0)) == silent_after
+}
+
+test "a route that really comes back over the runway is heard twice" {
+  night = night_along([(5000.0, 0.0), (5000.0, 2000.0), (0.0, 0.0), (-40_000.0, 0.0)])
+  expect events(night, home_at(-500.0, 0.0)) == [(600, 631), (765, 776)]
+}
