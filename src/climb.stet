@@ -1,7 +1,7 @@
 // Moves an aircraft down its runway and up along its route.
 
 import ./plan { Aircraft, Runway }
-import ./units { Point }
+import ./units { Bearing, Point }
 
 // Meters from the map's origin, and above the runways.
 pub data Position { east: F64, north: F64, height: F64 }
@@ -58,7 +58,29 @@ pub fn track(
 // True if the flight is over, this many seconds after its roll began.
 spec fn has_ended(aircraft: Aircraft, runway: Runway, waypoints: [Point], seconds: Int) -> Bool {
   (distance, _) = progress(aircraft, F64(seconds))
-  distance >= length_through(runway, waypoints) and distance >= 30_000.0
+  distance >= length_through(runway, without_lead_in(runway, waypoints)) and distance >= 30_000.0
+}
+
+// The waypoints from the first that isn't on the runway.
+spec fn without_lead_in(runway: Runway, waypoints: [Point]) -> [Point] {
+  first = waypoints.first() else return []
+  if is_on_runway(runway, first) { without_lead_in(runway, waypoints[1..]) } else { waypoints }
+}
+
+// It doesn't matter how much of the runway a line on a map begins with.
+pub proof fn lead_in_changes_nothing(
+  aircraft: Aircraft,
+  runway: Runway,
+  lead_in: [Point],
+  waypoints: [Point],
+  max_seconds: Int,
+) {
+  require every point in lead_in { is_on_runway(runway, point) }
+  require lead_in.size + waypoints.size <= 1 << 48  // No list is longer.
+  claim identical(
+    track(aircraft, runway, lead_in + waypoints, max_seconds),
+    track(aircraft, runway, waypoints, max_seconds),
+  )
 }
 
 // The meters from the start of the runway, along all of it, and through each of these waypoints.
@@ -126,6 +148,24 @@ fn drawn_legs(runway: Runway, waypoints: [Point]) -> List<Leg> {
   }
 
   legs + [last]
+}
+
+// The farthest that a waypoint on the runway can be from its center line, in meters.
+const runway_margin = 100.0
+
+fn is_on_runway(runway: Runway, point: Point) -> Bool {
+  (ahead_east, ahead_north) = direction_of(runway.heading)
+  (east, north) = (point.east - runway.start.east, point.north - runway.start.north)
+  nearest = (east * ahead_east + north * ahead_north).clamp(0.0, runway.length)
+  (east - nearest * ahead_east).hypot(north - nearest * ahead_north) <= runway_margin
+}
+
+// Returns the meters east and north in one meter along this heading. They're exact for the four
+// points of the compass, so that rounding can't push out a waypoint that's just at the margin.
+fn direction_of(heading: Bearing) -> (F64, F64) {
+  radians = F64(heading).to_radians()
+  (east, north) = (radians.sin(), radians.cos())
+  if heading % 90 == 0 { (east.round(), north.round()) } else { (east, north) }
 }
 
 fn far_end(runway: Runway) -> Position {

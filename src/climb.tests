@@ -48,6 +48,20 @@ test "waypoints that are repeated, or less than a second apart, don't slow an ai
     == track(jet, toward(0), [point(0.0, 5050.0)], 1000).map(at => at.rounded())
 }
 
+test "a waypoint is on the runway up to exactly 100 meters from a side or an end" {
+  (heading, east, north) = each((0, 0.0, 1.0), (90, 1.0, 0.0), (180, 0.0, -1.0), (270, -1.0, 0.0))
+  (along, aside) =
+    each((-100.0, 0.0), (-60.0, 80.0), (1000.0, 100.0), (2080.0, 60.0), (2100.0, 0.0))
+  across = aside * each(1.0, -1.0)
+  place = point(along * east + across * north, along * north - across * east)
+  expect is_on_runway(toward(heading), place)
+
+  // This is a little farther from the runway's middle.
+  (farther, wider) = (1000.0 + 1.000001 * (along - 1000.0), 1.000001 * across)
+  beyond = point(farther * east + wider * north, farther * north - wider * east)
+  expect not is_on_runway(toward(heading), beyond)
+}
+
 test "a track stops when its time is up" {
   expect track(jet, toward(0), [point(0.0, 1e8)], 45).size == 45
 }

@@ -83,7 +83,7 @@ pub fn random_plan(seed: u32) -> Plan {
   night.runways[0].length = 3000.0
   for runway in 0..night.runways.size {
     for destination in [city, island] {
-      waypoints = random_waypoints(edit rng)
+      waypoints = random_waypoints(edit rng, night.runways[runway])
       if runway == 0 or rng.below(3) > 0 {
         night.routes.push(Route { runway, destination, waypoints })
       }
@@ -109,16 +109,28 @@ pub fn random_point(edit rng: random.Rng) -> Point {
   point(8000.0 * rng.float() - 4000.0, 8000.0 * rng.float() - 4000.0)
 }
 
-// A line of less than 30 km or more, in which some waypoints are given twice.
-fn random_waypoints(edit rng: random.Rng) -> List<Point> {
+// A line of less than 30 km or more, in which some waypoints are given twice, and some are on the
+// runway or just off it.
+fn random_waypoints(edit rng: random.Rng, runway: Runway) -> List<Point> {
   var waypoints = List<Point>()
   for _ in 0..1 + rng.below(8) {
-    waypoint = random_point(edit rng)
+    waypoint = if rng.below(2) == 0 { random_point(edit rng) } else { near(edit rng, runway) }
     waypoints.push(waypoint)
     if rng.below(4) == 0 { waypoints.push(waypoint) }
   }
 
   waypoints
+}
+
+// A point up to 120 meters to either side of the runway, which may be as far beyond either end.
+fn near(edit rng: random.Rng, runway: Runway) -> Point {
+  along = runway.length * [0.0, rng.float(), 1.0][rng.below(3)] + 240.0 * rng.float() - 120.0
+  across = 240.0 * rng.float() - 120.0
+  heading = F64(runway.heading).to_radians()
+  point(
+    runway.start.east + along * heading.sin() + across * heading.cos(),
+    runway.start.north + along * heading.cos() - across * heading.sin(),
+  )
 }
 
 fn random_runway(edit rng: random.Rng) -> Runway {

@@ -1,4 +1,5 @@
 import random
+import ./plan { Runway }
 import ./samples { calm_plan, flight_at, heavy, jet, point, random_plan, random_point }
 import ./sound { NoiseRow }
 
@@ -118,7 +119,11 @@ fn model_position(plan: Plan, left: Departure, now: Int) -> (F64, F64, F64)? {
   height = aircraft.climb_rate * (t - rolling)
 
   runway = plan.runways[left.runway]
-  waypoints = plan.routes[left.route].waypoints
+  var waypoints = copy plan.routes[left.route].waypoints
+  while waypoints.size > 0 and model_distance(runway, waypoints[0]) <= 100.0 {
+    _ = waypoints.remove(0)
+  }
+
   var to_go = gone
   var east: F64 = runway.start.east, north: F64 = runway.start.north
   var course = F64(runway.heading).to_radians(), leg: F64 = runway.length, passed = 0
@@ -139,6 +144,14 @@ fn model_position(plan: Plan, left: Departure, now: Int) -> (F64, F64, F64)? {
 
   if gone >= 30_000.0 { return none }
   (east + to_go * course.sin(), north + to_go * course.cos(), height)
+}
+
+// The meters from a point to the nearest part of a runway's center line.
+fn model_distance(runway: Runway, point: Point) -> F64 {
+  (east, north) = (point.east - runway.start.east, point.north - runway.start.north)
+  angle = east.atan2(north) - F64(runway.heading).to_radians()
+  (along, across) = (east.hypot(north) * angle.cos(), east.hypot(north) * angle.sin())
+  across.hypot(max(max(-along, along - runway.length), 0.0))
 }
 
 fn model_level(rows: [NoiseRow], distance: F64) -> F64 {
