@@ -1,7 +1,7 @@
 # Notes
 
 ## Open questions
-- **May a route's waypoints include the runway?** Here they're flown after the runway's end. So a line from a map that begins where the roll does makes the aircraft double back, and a home behind the runway counts two events for one flight. Such a route could be refused, or those waypoints skipped.
+None.
 
 ## Rules that must always hold
 1. No aircraft takes off with more tailwind than the limit, whichever runway is preferred.
@@ -15,6 +15,7 @@
 9. A neighborhood's peak is the highest level at any of its points, at the second when it was reached.
 10. Two reports of the same wind, such as two calms, give a flight the same route.
 11. An aircraft is heard from the start of its roll until it has both passed its last waypoint and covered 30 km, or the night ends.
+12. Adding waypoints on the runway to the beginning of a route changes no answer.
 
 ## Other rules
 - A tailwind exactly at the limit is allowed.
@@ -28,6 +29,7 @@
 - Grounded flights are listed in scheduled order.
 - The sky is empty when the night begins, and sound after its end isn't counted.
 - The wind only chooses runways. It doesn't bend a track, change a climb or carry sound.
+- A route that's given no waypoints is refused, but one whose waypoints are all skipped is flown straight on from the runway.
 - An aircraft speeds up evenly to liftoff, then keeps its speed and rate of climb, and turns at once at each waypoint.
 - A noise table is interpolated in decibels against the logarithm of distance. Nearer than its first row the level is that row's, and beyond its last it falls 6 dB for each doubling.
 - Sound is sampled once a second, from where the aircraft is then. It takes no time to arrive, and nothing shields or reflects it.

@@ -83,7 +83,7 @@ A second is loud if its level is at or above the threshold. A bad plan, or a num
 
 Keep the threshold above every point's background. A point whose background is at or above it is loud all night, so that point and its whole neighborhood get one event and no quiet period, however many flights pass.
 
-Begin a route's waypoints after the runway's end, or the aircraft will turn back for them.
+A route goes down the whole runway, and then through its waypoints. Those at its beginning that are on the runway are skipped, which means those at most 100 m from the nearest point of its center line. From the first that isn't, all are flown, even if they come back over the runway. So the aircraft does turn back for one that's beside the runway and more than 100 m out.
 
 An aircraft that passes its last waypoint before it has covered 30 km over the ground, counted from the start of its roll, flies straight on until it has. It keeps its speed, its rate of climb and the direction of the last leg that has any length, which may be the runway. A route of 30 km or more ends at its last waypoint, so draw it past any home that's farther out. Time and memory grow with a route's length. With 1,200 flights on routes of 1,000 km, a point takes nearly a second.
 

@@ -28,7 +28,8 @@ fn Position.ahead(self, heading: F64, meters: F64) -> Position {
 const shortest_flight = 30_000.0
 
 // Returns where the aircraft is at each second, from the start of its roll until it has both passed
-// the last waypoint and covered 30 km, or for `max_seconds` if that's sooner.
+// the last waypoint and covered 30 km, or for `max_seconds` if that's sooner. It skips the lead-in,
+// which is the waypoints on the runway that a route begins with.
 pub fn track(
   aircraft: Aircraft,
   runway: Runway,
@@ -38,13 +39,20 @@ pub fn track(
   claim result.size >= max_seconds or has_ended(aircraft, runway, waypoints, result.size)
   claim every second in 0..result.size { not has_ended(aircraft, runway, waypoints, second) }
 
-  var positions = List<Position>()
-  legs = flown_legs(runway, waypoints)
-  for leg in legs {
-    invariant every second in 0..positions.size {
-      not has_ended(aircraft, runway, waypoints, second)
-    }
+  follow(aircraft, flown_legs(runway, skip_lead_in(runway, waypoints)), max_seconds)
+}
 
+fn follow(aircraft: Aircraft, legs: [Leg], max_seconds: Int) -> List<Position> {
+  claim if legs.last() is some(last) and result.size < max_seconds {
+    progress(aircraft, F64(result.size)).0 >= last.end
+  }
+
+  claim every second in 0..result.size {
+    any leg in legs { not progress(aircraft, F64(second)).0 >= leg.end }
+  }
+
+  var positions = List<Position>()
+  for leg in legs {
     while positions.size < max_seconds {
       (distance, height) = progress(aircraft, F64(positions.size))
       if distance >= leg.end { break }
@@ -81,6 +89,15 @@ pub proof fn lead_in_changes_nothing(
     track(aircraft, runway, lead_in + waypoints, max_seconds),
     track(aircraft, runway, waypoints, max_seconds),
   )
+
+  lead_in_is_dropped(runway, lead_in, waypoints)
+}
+
+proof fn lead_in_is_dropped(runway: Runway, lead_in: [Point], waypoints: [Point]) {
+  require every point in lead_in { is_on_runway(runway, point) }
+  claim identical(without_lead_in(runway, lead_in + waypoints), without_lead_in(runway, waypoints))
+
+  if lead_in.size > 0 { lead_in_is_dropped(runway, lead_in[1..], waypoints) }
 }
 
 // The meters from the start of the runway, along all of it, and through each of these waypoints.
@@ -148,6 +165,20 @@ fn drawn_legs(runway: Runway, waypoints: [Point]) -> List<Leg> {
   }
 
   legs + [last]
+}
+
+// A line on a map often begins on the runway, and the aircraft would turn back for that part.
+fn skip_lead_in(runway: Runway, waypoints: [Point]) -> [Point] {
+  claim identical(result, without_lead_in(runway, waypoints))
+
+  var rest = waypoints
+  while rest.first() is some(first) and is_on_runway(runway, first) {
+    invariant identical(without_lead_in(runway, rest), without_lead_in(runway, waypoints))
+
+    rest = rest[1..]
+  }
+
+  rest
 }
 
 // The farthest that a waypoint on the runway can be from its center line, in meters.

@@ -43,7 +43,7 @@ test "headings go clockwise from north" {
 }
 
 test "waypoints that are repeated, or less than a second apart, don't slow an aircraft" {
-  crowded = [2000.0, 2000.0, 2010.0, 2020.0, 2020.0, 5050.0].map(north => point(0.0, north))
+  crowded = [3000.0, 3000.0, 3010.0, 3020.0, 3020.0, 5050.0].map(north => point(0.0, north))
   expect track(jet, toward(0), crowded, 1000).map(at => at.rounded())
     == track(jet, toward(0), [point(0.0, 5050.0)], 1000).map(at => at.rounded())
 }

@@ -16,7 +16,8 @@ pub data Runway {
 }
 
 // The way from one runway toward one destination. It goes straight down the whole runway, and then
-// through each waypoint. If that's less than 30 km, the aircraft flies straight on for the rest.
+// through each waypoint from the first that's more than 100 m from the runway's center line. If
+// that's less than 30 km, the aircraft flies straight on for the rest.
 pub data Route {
   runway: Size,
   // Any number that the caller chooses, for a destination or a group of them.
