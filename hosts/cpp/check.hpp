@@ -2,6 +2,9 @@
 
 #include <cstdio>
 #include <cstdlib>
+#include <string>
+
+#include "nightnoise.hpp"
 
 // Unlike assert, this is never compiled out.
 #define CHECK(...)                                                                   \
@@ -11,3 +14,14 @@
       std::exit(1);                                                                  \
     }                                                                                \
   } while (false)
+
+// Returns the message of the Error that the call throws.
+template <class Call>
+std::string refusal(Call call) {
+  try {
+    call();
+  } catch (const nightnoise::Error &error) {
+    return error.what();
+  }
+  return "nothing was thrown";
+}

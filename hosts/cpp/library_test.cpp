@@ -36,17 +36,6 @@ Plan turning_wind() {
   };
 }
 
-// Returns the message of the Error that the call throws.
-template <class Call>
-std::string refusal(Call call) {
-  try {
-    call();
-  } catch (const Error &error) {
-    return error.what();
-  }
-  return "nothing was thrown";
-}
-
 bool mentions(const std::string &message, const char *word) {
   return message.find(word) != std::string::npos;
 }
