@@ -25,3 +25,7 @@ std::string refusal(Call call) {
   }
   return "nothing was thrown";
 }
+
+inline bool mentions(const std::string &message, const char *word) {
+  return message.find(word) != std::string::npos;
+}

@@ -36,10 +36,6 @@ Plan turning_wind() {
   };
 }
 
-bool mentions(const std::string &message, const char *word) {
-  return message.find(word) != std::string::npos;
-}
-
 void the_wind_chooses_the_runways() {
   const Night night(turning_wind());
   const auto left = night.departures();

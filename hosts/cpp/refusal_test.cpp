@@ -1,6 +1,8 @@
 // Tests what C++ is told about a number that's out of range.
 
 #include <cmath>
+#include <functional>
+#include <type_traits>
 
 #include "check.hpp"
 #include "nightnoise.hpp"
@@ -57,9 +59,134 @@ void a_question_is_told_what_is_wrong_and_leaves_the_night_as_it_was() {
   CHECK(levels[1091] > home.background && levels[1092] == home.background);
 }
 
+template <class Number>
+struct Range {
+  Number low, high;
+  std::string words;
+};
+
+const Range<double> coordinate = {-1e8, 1e8, "-100000000 to 100000000"};
+const Range<double> decibels = {0, 200, "0 to 200"};
+const Range<double> height = {-1e4, 1e4, "-10000 to 10000"};
+const Range<double> knots = {0, 1000, "0 to 1000"};
+const Range<double> meters = {1, 1e7, "1 to 10000000"};
+const Range<double> meters_per_second = {1, 1000, "1 to 1000"};
+const Range<int64_t> bearing = {0, 360, "0 to 360"};
+const Range<int64_t> period = {1, 86400, "1 to 86400"};
+const Range<int64_t> position = {0, int64_t{1} << 56, "0 to 72057594037927936"};
+const Range<int64_t> second = {0, INT64_MAX, "0 to 9223372036854775807"};
+
+// Checks that the call takes this number at each end of its range, and names it beyond either.
+template <class Number>
+void try_range(const std::function<void()> &call, Number &number, const std::string &name,
+               const Range<Number> &range) {
+  const Number original = number;
+  for (const Number inside : {range.low, range.high}) {
+    // The plan may now have a fault of another kind, such as an aircraft that isn't in it.
+    number = inside;
+    CHECK(!mentions(refusal(call), "range"));
+  }
+
+  std::vector<Number> outside;
+  if constexpr (std::is_floating_point_v<Number>) {
+    outside = {std::nextafter(range.low, -INFINITY), std::nextafter(range.high, INFINITY),
+               -INFINITY, INFINITY, NAN};
+  } else {
+    outside = {range.low - 1, INT64_MIN};
+    if (range.high < INT64_MAX) outside.insert(outside.end(), {range.high + 1, INT64_MAX});
+  }
+  for (const Number wrong : outside) {
+    number = wrong;
+    const std::string message = refusal(call);
+    CHECK(message.starts_with(name + " is "));
+    CHECK(message.ends_with(", but its range is " + range.words));
+  }
+  number = original;
+}
+
+std::string item(const char *noun, size_t at) { return noun + (" " + std::to_string(at) + ": "); }
+
+void every_number_in_a_plan_is_named() {
+  Plan plan = one_flight();
+  plan.runways.resize(3, plan.runways[0]);
+  plan.routes.push_back({.runway = 2, .destination = 1, .waypoints = {{1, 2}, {3, 4}, {5, 6}}});
+  plan.aircraft.resize(3, plan.aircraft[0]);
+  plan.flights.resize(3, plan.flights[0]);
+  plan.winds.push_back({.since = 1800, .direction = 270, .speed = 12});
+  const auto fly = [&] { Night night(plan); };
+  fly();
+
+  try_range(fly, plan.seconds, "seconds", period);
+  try_range(fly, plan.tailwind_limit, "tailwind_limit", knots);
+  try_range(fly, plan.runway_change_spacing, "runway_change_spacing", period);
+  for (size_t i = 0; Runway &runway : plan.runways) {
+    const std::string in = item("runway", i++);
+    try_range(fly, runway.start.east, in + "start.east", coordinate);
+    try_range(fly, runway.start.north, in + "start.north", coordinate);
+    try_range(fly, runway.heading, in + "heading", bearing);
+    try_range(fly, runway.length, in + "length", meters);
+  }
+  for (size_t i = 0; Route &route : plan.routes) {
+    const std::string in = item("route", i++);
+    try_range(fly, route.runway, in + "runway", position);
+    for (size_t j = 0; Point &waypoint : route.waypoints) {
+      const std::string in_waypoint = in + item("waypoint", j++);
+      try_range(fly, waypoint.east, in_waypoint + "east", coordinate);
+      try_range(fly, waypoint.north, in_waypoint + "north", coordinate);
+    }
+  }
+  for (size_t i = 0; Aircraft &aircraft : plan.aircraft) {
+    const std::string in = item("aircraft", i++);
+    try_range(fly, aircraft.roll, in + "roll", meters);
+    try_range(fly, aircraft.speed, in + "speed", meters_per_second);
+    try_range(fly, aircraft.climb_rate, in + "climb_rate", meters_per_second);
+    try_range(fly, aircraft.spacing, in + "spacing", period);
+    for (size_t j = 0; NoiseRow &row : aircraft.noise) {
+      const std::string in_row = in + item("noise row", j++);
+      try_range(fly, row.distance, in_row + "distance", meters);
+      try_range(fly, row.level, in_row + "level", decibels);
+    }
+  }
+  for (size_t i = 0; Flight &flight : plan.flights) {
+    const std::string in = item("flight", i++);
+    try_range(fly, flight.scheduled, in + "scheduled", second);
+    try_range(fly, flight.aircraft, in + "aircraft", position);
+  }
+  for (size_t i = 0; Wind &wind : plan.winds) {
+    const std::string in = item("wind report", i++);
+    try_range(fly, wind.since, in + "since", second);
+    try_range(fly, wind.direction, in + "direction", bearing);
+    try_range(fly, wind.speed, in + "speed", knots);
+  }
+}
+
+void try_point(const std::function<void()> &call, ListeningPoint &point, const std::string &in) {
+  try_range(call, point.place.east, in + "place.east", coordinate);
+  try_range(call, point.place.north, in + "place.north", coordinate);
+  try_range(call, point.height, in + "height", height);
+  try_range(call, point.background, in + "background", decibels);
+}
+
+void every_number_in_a_question_is_named() {
+  const Night night(one_flight());
+  std::vector<ListeningPoint> points(3, home);
+  double threshold = 60;
+  const auto levels = [&] { night.levels(points[0]); };
+  const auto listen = [&] { night.listen(points[0], threshold); };
+  const auto survey = [&] { night.survey(points, threshold); };
+
+  try_point(levels, points[0], "");
+  try_point(listen, points[0], "");
+  for (size_t i = 0; i < points.size(); i++) try_point(survey, points[i], item("point", i));
+  try_range(listen, threshold, "threshold", decibels);
+  try_range(survey, threshold, "threshold", decibels);
+}
+
 }  // namespace
 
 int main() {
+  every_number_in_a_plan_is_named();
+  every_number_in_a_question_is_named();
   a_plan_is_told_which_number_is_wrong();
   a_question_is_told_what_is_wrong_and_leaves_the_night_as_it_was();
 }
