@@ -16,6 +16,7 @@ None.
 10. Two reports of the same wind, such as two calms, give a flight the same route.
 11. An aircraft is heard from the start of its roll until it has both passed its last waypoint and covered 30 km, or the night ends.
 12. Adding waypoints on the runway to the beginning of a route changes no answer.
+13. A refusal for a number out of range names a number that really is out of range.
 
 ## Other rules
 - A tailwind exactly at the limit is allowed.
@@ -26,6 +27,8 @@ None.
 - A flight waits out `runway_change_spacing` for its best runway, even if the one in use is still allowed. That holds up the queue, and near morning it can ground the flight.
 - Flights go in scheduled order, and ties in the plan's order. A flight is only overtaken while the wind leaves it no runway.
 - A flight that's scheduled after the night's end is listed as grounded. One that no route could serve in any wind makes the plan invalid.
+- A number that's out of range, or NaN, is refused with its field's name, the position of each item that it's in, its value and its range. Of several faults, any one may be named.
+- A route's `runway` and a flight's `aircraft` have the range 0 to 2^56. One that's in that range but past the end of the plan's list is refused as not being in the plan.
 - Grounded flights are listed in scheduled order.
 - The sky is empty when the night begins, and sound after its end isn't counted.
 - The wind only chooses runways. It doesn't bend a track, change a climb or carry sound.

@@ -79,7 +79,7 @@ dist/example
 | `listen(point, threshold)` | A point's average, peak, count of events, loud and quiet seconds, longest quiet period, and every loud and quiet spell |
 | `survey(points, threshold)` | That for each point, and all but the average for the neighborhood, which is quiet only while all its points are |
 
-A second is loud if its level is at or above the threshold. A bad plan, or a number that's out of range, throws `nightnoise::Error`. dist/c/nightnoise.h describes each field and its range. A night may last up to 24 hours, and threads may share one. A point takes about 0.5 ms in the sample town, and 8 ms for a full day of heavy traffic.
+A second is loud if its level is at or above the threshold. A bad plan, or a number that's out of range, throws `nightnoise::Error`. Its message says where the number is, with positions counted from 0, as in `wind report 1: direction is 370, but its range is 0 to 360`. dist/c/nightnoise.h describes each field and its range, in the struct whose name doesn't end in `Input`. A night may last up to 24 hours, and threads may share one. A point takes about 0.5 ms in the sample town, and 8 ms for a full day of heavy traffic.
 
 Keep the threshold above every point's background. A point whose background is at or above it is loud all night, so that point and its whole neighborhood get one event and no quiet period, however many flights pass.
 

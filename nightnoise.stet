@@ -1,6 +1,7 @@
 // Flies a night's departures over a town, and reports what its neighborhoods hear.
 
 import ./src/exposure { Exposure }
+import ./src/input  // C++ calls its exports before those below.
 import ./src/plan { BadPlan, Plan }
 import ./src/sky { ListeningPoint, Sky }
 import ./src/sound { average_level }

@@ -108,15 +108,15 @@ void a_bad_plan_throws() {
 
   plan = turning_wind();
   plan.tailwind_limit = NAN;
-  CHECK(mentions(refusal(fly), "Knots"));
+  CHECK(mentions(refusal(fly), "tailwind_limit is NaN"));
 
   plan = turning_wind();
   plan.aircraft[0].noise[0].distance = 0;
-  CHECK(mentions(refusal(fly), "Meters"));
+  CHECK(mentions(refusal(fly), "distance is 0"));
 
   plan = turning_wind();
   plan.seconds = 86401;
-  CHECK(mentions(refusal(fly), "Period"));
+  CHECK(mentions(refusal(fly), "seconds is 86401"));
 }
 
 void a_refusal_names_its_fault() {
@@ -143,9 +143,9 @@ void a_refusal_names_its_fault() {
 void a_bad_question_throws_and_leaves_the_night_usable() {
   const Night night(turning_wind());
   const ListeningPoint nowhere = {.place = {INFINITY, 0}, .height = 0, .background = 30};
-  CHECK(mentions(refusal([&] { night.levels(nowhere); }), "Coordinate"));
-  CHECK(mentions(refusal([&] { night.listen(east_home, NAN); }), "Decibels"));
-  CHECK(mentions(refusal([&] { night.survey({}, 60); }), "require not points.is_empty()"));
+  CHECK(mentions(refusal([&] { night.levels(nowhere); }), "place.east is Infinity"));
+  CHECK(mentions(refusal([&] { night.listen(east_home, NAN); }), "threshold is NaN"));
+  CHECK(mentions(refusal([&] { night.survey({}, 60); }), "at least one point"));
   CHECK(night.listen(east_home, 60).exposure.events == 1);
 }
 

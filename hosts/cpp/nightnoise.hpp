@@ -1,5 +1,6 @@
 // The library for C++20, with vectors, destructors and exceptions in place of C's duties.
-// The generated nightnoise.h gives each field's meaning, unit and range.
+// The generated nightnoise.h gives each field's meaning, unit and range, in the struct whose name
+// doesn't end in Input.
 #pragma once
 
 #include <cstdint>
@@ -19,13 +20,13 @@
 namespace nightnoise {
 
 using Departure = nightnoise_Departure;
-using Flight = nightnoise_Flight;
-using ListeningPoint = nightnoise_ListeningPoint;
-using NoiseRow = nightnoise_NoiseRow;
-using Point = nightnoise_Point;
-using Runway = nightnoise_Runway;
+using Flight = nightnoise_FlightInput;
+using ListeningPoint = nightnoise_ListeningPointInput;
+using NoiseRow = nightnoise_NoiseRowInput;
+using Point = nightnoise_PointInput;
+using Runway = nightnoise_RunwayInput;
 using Spell = nightnoise_Spell;
-using Wind = nightnoise_Wind;
+using Wind = nightnoise_WindInput;
 
 // A plan that can't be flown, or a number that's out of its range.
 struct Error : std::runtime_error {
@@ -112,35 +113,74 @@ inline PointReport from_c(const nightnoise_PointReport &report) {
   return {report.average, from_c(report.exposure)};
 }
 
-inline nightnoise_Night fly(const Plan &plan) {
-  std::vector<nightnoise_Route> routes;
+[[noreturn]] inline void refuse(nightnoise_BadInput &problem) {
+  const auto guard = drop_later(problem, nightnoise_drop_BadInput);
+  throw Error(std::string(problem.message.data, problem.message.size));
+}
+
+// Each of these returns the library's own form of what the caller gave, or throws if it has a
+// number that's out of range.
+
+inline nightnoise_ListeningPoint checked(const ListeningPoint &point) {
+  nightnoise_ListeningPointOrBadInput result;
+  check(nightnoise_try_ListeningPointInput_checked(nullptr, &point, &result));
+  if (result.kind != nightnoise_ListeningPointOrBadInput_ok) refuse(result.failed);
+  return result.ok;
+}
+
+inline nightnoise_ListeningPointList checked(const std::vector<ListeningPoint> &points) {
+  nightnoise_ListeningPointListOrBadInput result;
+  check(nightnoise_try_checked_neighborhood(nullptr, {points.data(), points.size()}, &result));
+  if (result.kind != nightnoise_ListeningPointListOrBadInput_ok) refuse(result.failed);
+  return result.ok;
+}
+
+inline double checked_threshold(double threshold) {
+  nightnoise_F64OrBadInput result;
+  check(nightnoise_try_checked_threshold(nullptr, threshold, &result));
+  if (result.kind != nightnoise_F64OrBadInput_ok) refuse(result.failed);
+  return result.ok;
+}
+
+inline nightnoise_Plan checked(const Plan &plan) {
+  std::vector<nightnoise_RouteInput> routes;
   for (const Route &route : plan.routes) {
     routes.push_back({.runway = route.runway,
                       .destination = route.destination,
-                      .waypoints = lend<nightnoise_PointList>(route.waypoints)});
+                      .waypoints = lend<nightnoise_PointInputList>(route.waypoints)});
   }
 
-  std::vector<nightnoise_Aircraft> aircraft;
+  std::vector<nightnoise_AircraftInput> aircraft;
   for (const Aircraft &type : plan.aircraft) {
     aircraft.push_back({.roll = type.roll,
                         .speed = type.speed,
                         .climb_rate = type.climb_rate,
                         .spacing = type.spacing,
-                        .noise = lend<nightnoise_NoiseRowList>(type.noise)});
+                        .noise = lend<nightnoise_NoiseRowInputList>(type.noise)});
   }
 
-  const nightnoise_Plan lent = {
+  const nightnoise_PlanInput lent = {
       .seconds = plan.seconds,
       .tailwind_limit = plan.tailwind_limit,
       .runway_change_spacing = plan.runway_change_spacing,
-      .runways = lend<nightnoise_RunwayList>(plan.runways),
-      .routes = lend<nightnoise_RouteList>(routes),
-      .aircraft = lend<nightnoise_AircraftList>(aircraft),
-      .flights = lend<nightnoise_FlightList>(plan.flights),
-      .winds = lend<nightnoise_WindList>(plan.winds),
+      .runways = lend<nightnoise_RunwayInputList>(plan.runways),
+      .routes = lend<nightnoise_RouteInputList>(routes),
+      .aircraft = lend<nightnoise_AircraftInputList>(aircraft),
+      .flights = lend<nightnoise_FlightInputList>(plan.flights),
+      .winds = lend<nightnoise_WindInputList>(plan.winds),
   };
+  nightnoise_PlanOrBadInput result;
+  check(nightnoise_try_PlanInput_checked(nullptr, &lent, &result));
+  if (result.kind != nightnoise_PlanOrBadInput_ok) refuse(result.failed);
+  return result.ok;
+}
+
+inline nightnoise_Night fly(const Plan &given) {
+  nightnoise_Plan plan = checked(given);
+  const auto plan_guard = drop_later(plan, nightnoise_drop_Plan);
+
   nightnoise_NightOrBadPlan result;
-  check(nightnoise_try_Night_fly(nullptr, &lent, &result));
+  check(nightnoise_try_Night_fly(nullptr, &plan, &result));
   if (result.kind == nightnoise_NightOrBadPlan_ok) return result.ok;
 
   nightnoise_Text message;
@@ -170,22 +210,29 @@ class Night {
     return detail::to_vector(nightnoise_Night_grounded(&night_));
   }
 
-  std::vector<double> levels(const ListeningPoint &point) const {
+  std::vector<double> levels(const ListeningPoint &given) const {
+    const nightnoise_ListeningPoint point = detail::checked(given);
     nightnoise_F64List made;
     detail::check(nightnoise_try_Night_levels(nullptr, &night_, &point, &made));
     const auto guard = detail::drop_later(made, nightnoise_drop_F64List);
     return detail::to_vector(made);
   }
 
-  PointReport listen(const ListeningPoint &point, double threshold) const {
+  PointReport listen(const ListeningPoint &given, double threshold) const {
+    const nightnoise_ListeningPoint point = detail::checked(given);
+    threshold = detail::checked_threshold(threshold);
     nightnoise_PointReport made;
     detail::check(nightnoise_try_Night_listen(nullptr, &night_, &point, threshold, &made));
     const auto guard = detail::drop_later(made, nightnoise_drop_PointReport);
     return detail::from_c(made);
   }
 
-  NeighborhoodReport survey(const std::vector<ListeningPoint> &points, double threshold) const {
-    const nightnoise_ListeningPointSlice lent = {points.data(), points.size()};
+  NeighborhoodReport survey(const std::vector<ListeningPoint> &given, double threshold) const {
+    nightnoise_ListeningPointList points = detail::checked(given);
+    const auto points_guard = detail::drop_later(points, nightnoise_drop_ListeningPointList);
+    threshold = detail::checked_threshold(threshold);
+
+    const nightnoise_ListeningPointSlice lent = {points.data, points.size};
     nightnoise_NeighborhoodReport made;
     detail::check(nightnoise_try_Night_survey(nullptr, &night_, lent, threshold, &made));
     const auto guard = detail::drop_later(made, nightnoise_drop_NeighborhoodReport);
