@@ -89,9 +89,13 @@ An aircraft that passes its last waypoint before it has covered 30 km over the g
 
 ## What's proved
 
+Of the input:
+
+- A number is refused exactly when it's out of its range, and a neighborhood when it has such a number or no points. All else is passed on with the numbers that were given. The words of a refusal are only tested.
+
 Of the departures:
 
-- A plan is refused if it has one of these faults, and otherwise it's flown: wind reports that don't start at second 0 or don't get later; a noise table that's empty or doesn't get farther; a route with no runway or waypoint, or with another's runway and destination; a flight with no aircraft, or no route from a long enough runway.
+- A plan whose numbers are in range is refused if it has one of these faults, and otherwise it's flown: wind reports that don't start at second 0 or don't get later; a noise table that's empty or doesn't get farther; a route with no runway or waypoint, or with another's runway and destination; a flight with no aircraft, or no route from a long enough runway.
 - No departure has more tailwind than the limit, by the wind report in force as its roll begins, and that's the tailwind it reports. A wind from straight behind counts in full, one from ahead or abeam not at all, and an oblique one by the cosine of its angle, to within 1e-11 knots.
 - Each departure takes the most preferred runway that's within the limit, is long enough and has a route to its destination. Among equals it takes the one most nearly into the wind, and then the route that's listed first. The direction that's given for a wind of 0 knots makes no difference.
 - No flight leaves before its time, after the night, or too soon behind the one ahead. Each is listed exactly once, as departed or as grounded.
@@ -100,20 +104,23 @@ Of the departures:
 Of the sound:
 
 - The sound is worked out from exactly the flights that left: each once, from the second that it left, with its own route and its own type's noise table.
-- At each second, a point's level comes from adding the energy of every aircraft that's under way, at that point's place and height, to the background's. Where one aircraft is, how long it's under way, and how much of its energy arrives, are only tested.
+- At each second, a point's level comes from adding the energy of every aircraft that's under way, at that point's place and height, to the background's. Where one aircraft is, and how much of its energy arrives, are only tested.
+- An aircraft is under way from the start of its roll until it has both passed its last waypoint and covered 30 km, or the night ends, and no longer. How far it has gone at each second, and the length of each leg, are only tested.
+- Adding waypoints on the runway to the beginning of a route leaves its aircraft in just the same places at the same seconds. Which waypoints are on the runway is only tested.
 - Given a point's levels, each unbroken loud spell is exactly one event, loud and quiet seconds add up to the whole night, the peak is the highest level, and no quiet stretch is longer than the one that's reported. Of equal peaks or quiet periods, the earliest is reported.
 - A neighborhood is loud exactly when one of its points is, and its events, seconds and longest quiet period follow the same rules. Its peak is the highest level at any of its points, at the first second that one reached it.
 
-Flying a plan, `levels`, `listen` and `survey` always finish without a panic, given input that passes the checks below and enough memory. The proofs trust Stet's standard library, including its cosines, powers and logarithms.
+Given enough memory, the checks of the input always finish without a panic, and so do flying a plan, `levels`, `listen` and `survey` with input that passed them. The proofs trust Stet's standard library, including its cosines, powers and logarithms.
 
 ## What's only tested
 
-- One aircraft's sound: its roll, climb and turns, when it reaches its route's end, its distance from a point, and reading its noise table. These are compared with worked examples, and at random airports with a separate model, to within 1e-9 dB.
+- One aircraft's sound: its roll, climb and turns, which waypoints are on its runway, the direction that it flies on in, its distance from a point, and reading its noise table. These are compared with worked examples, and at random airports with a separate model, to within 1e-9 dB. One flight is followed for a whole day.
 - The formula for an average, in the same way. It's proved to be given that point's levels.
 - That rounding stays small, and that no level is NaN or below the background. The proofs would count a NaN as quiet.
-- Which fault a refusal names, and the order of the grounded flights.
+- Which fault a refusal names. Every number that has a range is tried from C++ at each end of it and beyond, for its name, its positions and its range.
+- The order of the grounded flights.
 - Everything in hosts/cpp/, which has the C++ header, the office and their tests, and that threads can share a night.
 
 ## What's checked at run time
 
-Each number's range is checked as it comes in, and so is that a neighborhood has at least one point.
+Each number's range is checked as it comes in, and so is that a neighborhood has at least one point. A program that calls the C functions without nightnoise.hpp has to call the `checked` ones first, or it's stopped with a message that only names a type or a rule.
