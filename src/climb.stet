@@ -172,11 +172,7 @@ fn skip_lead_in(runway: Runway, waypoints: [Point]) -> [Point] {
   claim identical(result, without_lead_in(runway, waypoints))
 
   var rest = waypoints
-  while rest.first() is some(first) and is_on_runway(runway, first) {
-    invariant identical(without_lead_in(runway, rest), without_lead_in(runway, waypoints))
-
-    rest = rest[1..]
-  }
+  while rest.first() is some(first) and is_on_runway(runway, first) { rest = rest[1..] }
 
   rest
 }
