@@ -17,6 +17,8 @@ None.
 11. An aircraft is heard from the start of its roll until it has both passed its last waypoint and covered 30 km, or the night ends.
 12. Adding waypoints on the runway to the beginning of a route changes no answer.
 13. A refusal for a number out of range names a number that really is out of range.
+14. A home's seconds awake and asleep add up to its time in bed, and one unbroken stretch awake is exactly one awakening.
+15. Every second awake is charged to exactly one flight, which had left by then. So the flights' lost sleep adds up to the residents' time awake.
 
 ## Other rules
 - A tailwind exactly at the limit is allowed.
@@ -36,8 +38,17 @@ None.
 - An aircraft speeds up evenly to liftoff, then keeps its speed and rate of climb, and turns at once at each waypoint.
 - A noise table is interpolated in decibels against the logarithm of distance. Nearer than its first row the level is that row's, and beyond its last it falls 6 dB for each doubling.
 - Sound is sampled once a second, from where the aircraft is then. It takes no time to arrive, and nothing shields or reflects it.
-- Every level includes the point's background.
+- Every outdoor level includes the point's background.
 - A point whose background is at or above the threshold is loud all night. That's one event, for it and for its neighborhood, however many flights pass.
 - One quiet second ends an event, and one loud second is an event.
 - A neighborhood is quiet only while all of its points are. So an aircraft that's loud at one end and then, without a break, at the other is one event.
 - The quiet before the first event and after the last counts as a quiet period. Of equal peaks or quiet periods, the earliest is reported.
+- A home is in bed from its bedtime up to, but not including, its rising time or the night's end, whichever is first. That may be no time at all.
+- A home's indoor level is that of all the aircraft together, less its insulation. Its background plays no part, but still has to be in range.
+- A second in bed disturbs if an aircraft is under way and the indoor level is at or above the waking level. Sound outside the time in bed counts for nothing, so everyone is asleep at bedtime unless that second disturbs.
+- A second in bed is spent awake if it disturbs, or comes at most the settling time after one that did. All others are spent asleep.
+- A second that disturbs is charged to the flight whose own sound is loudest at the home, or among equals to the one that left first. Any other second awake is charged as the one before it was. An awakening is begun by the flight that's charged with its first second.
+- An awakening lists each flight that's charged in it once, in the order first charged. Of its equal levels, or of a home's equal sleeps, the earliest is reported.
+- An awakening or a sleep ends as a spell does: its `end` is the first second that's not in it.
+- A list of homes names just the flights that are charged with something. Most wakings come first, then most lost sleep, and then the flight that left first. A home that's listed twice counts twice.
+- A home whose rising time isn't later than its bedtime is refused, and so is a list of no homes.
