@@ -16,12 +16,12 @@ pub data ListeningPoint {
 // A path's key is the positions in the plan of its aircraft and its route.
 pub type Sky { pub readonly seconds: Period, paths: Map<(Size, Size), FlightPath> }
   claim every _, path in @paths {
-    every start in path.starts { start < @seconds }
+    every left in path.departures { left.second < @seconds }
   }
 
 // All aircraft of one type fly a route in the same way, so a point hears the same sound from each
-// of them. That's worked out once, and added in at each of the `starts`.
-type FlightPath { track: List<Position>, noise: NoiseCurve, starts: List<Second> = [] }
+// of them. That's worked out once, and added in for each of the `departures`.
+type FlightPath { track: List<Position>, noise: NoiseCurve, departures: List<Departure> = [] }
 
 // True if the aircraft in the sky are just those that left. Each is there once, from its own
 // second, with its own type's noise and on its own route.
@@ -39,7 +39,7 @@ spec fn are_paths_of(
   })
     and every key, path in paths {
       path.is_flown_by(plan, key.0, key.1)
-        and path.starts == starts_of(plan, departures, key.0, key.1)
+        and identical(path.departures, departures_on(plan, departures, key.0, key.1))
     }
 }
 
@@ -52,14 +52,17 @@ spec fn FlightPath.is_flown_by(self, plan: Plan, aircraft_index: Int, route_inde
     and identical(@noise, NoiseCurve(aircraft.noise))
 }
 
-spec fn starts_of(plan: Plan, departures: [Departure], aircraft: Int, route: Int) -> [Second] {
-  departures
-    .filter(
-      left => left.route == route
-        and plan.flights.get(left.flight) is some(flight)
-        and flight.aircraft == aircraft
-    )
-    .map(left => left.second)
+spec fn departures_on(
+  plan: Plan,
+  departures: [Departure],
+  aircraft: Int,
+  route: Int,
+) -> [Departure] {
+  departures.filter(
+    left => left.route == route
+      and plan.flights.get(left.flight) is some(flight)
+      and flight.aircraft == aircraft
+  )
 }
 
 pub fn Sky.new(plan: Plan, departures: [Departure]) -> Sky {
@@ -76,7 +79,7 @@ pub fn Sky.new(plan: Plan, departures: [Departure]) -> Sky {
 
     (aircraft, route) = (plan.flights[departure.flight].aircraft, departure.route)
     edit path = paths.get_or_insert_by((aircraft, route), () => FlightPath(plan, aircraft, route))
-    path.starts.push(departure.second)
+    path.departures.push(departure)
   }
 
   Sky { seconds: plan.seconds, paths }
@@ -85,7 +88,7 @@ pub fn Sky.new(plan: Plan, departures: [Departure]) -> Sky {
 fn FlightPath.new(plan: Plan, aircraft_index: Size, route_index: Size) -> FlightPath {
   proved require plan.is_flyable()
   proved require aircraft_index < plan.aircraft.size, route_index < plan.routes.size
-  claim result.is_flown_by(plan, aircraft_index, route_index) and result.starts.is_empty()
+  claim result.is_flown_by(plan, aircraft_index, route_index) and result.departures.is_empty()
 
   aircraft = plan.aircraft[aircraft_index]
   route = plan.routes[route_index]
@@ -99,13 +102,13 @@ fn FlightPath.new(plan: Plan, aircraft_index: Size, route_index: Size) -> Flight
 // they're added, so this has to go in the same order as `Sky.energies`.
 spec fn energy_from(paths: [FlightPath], ear: Position, now: Int) -> F64 {
   last = paths.last() else return 0.0
-  last.add_energy(energy_from(paths[..paths.size - 1], ear, now), last.starts, ear, now)
+  last.add_energy(energy_from(paths[..paths.size - 1], ear, now), last.departures, ear, now)
 }
 
-spec fn FlightPath.add_energy(self, total: F64, starts: [Second], ear: Position, now: Int) -> F64 {
-  start = starts.last() else return total
-  others = @add_energy(total, starts[..starts.size - 1], ear, now)
-  position = @track.get(now - start) else return others
+spec fn FlightPath.add_energy(self, total: F64, gone: [Departure], ear: Position, now: Int) -> F64 {
+  left = gone.last() else return total
+  others = @add_energy(total, gone[..gone.size - 1], ear, now)
+  position = @track.get(now - left.second) else return others
   others + @noise.energy_at(position.distance_to(ear))
 }
 
@@ -139,13 +142,18 @@ fn Sky.energies(self, ear: Position) -> List<F64> {
 }
 
 fn FlightPath.add_energies(self, edit totals: [F64], ear: Position) {
-  proved require every start in @starts { start < totals.size }
+  proved require every left in @departures { left.second < totals.size }
   claim every now, total in totals {
-    identical(total, @add_energy((old totals)[now], @starts, ear, now))
+    identical(total, @add_energy((old totals)[now], @departures, ear, now))
   }
 
-  flyover = @track.map(position => @noise.energy_at(position.distance_to(ear)))
-  for start in @starts { add_from(edit totals, start, flyover) }
+  flyover = @flyover(ear)
+  for left in @departures { add_from(edit totals, left.second, flyover) }
+}
+
+// Returns the energy that reaches an ear from one aircraft, at each second of its flight.
+fn FlightPath.flyover(self, ear: Position) -> List<F64> {
+  @track.map(position => @noise.energy_at(position.distance_to(ear)))
 }
 
 fn add_from(edit totals: [F64], start: Second, flyover: [F64]) {
@@ -163,4 +171,40 @@ fn add_from(edit totals: [F64], start: Second, flyover: [F64]) {
 
   before_morning = flyover.first_items(totals.size - start)
   for elapsed, energy in before_morning { totals[start + elapsed] += energy }
+}
+
+// One flight's own sound, at one place and second.
+pub data Source { flight: Size, left_at: Second, energy: F64 }
+
+// What one place hears of the aircraft, at each second of the night.
+pub data Overflights {
+  // Of all the aircraft together.
+  energies: List<F64>,
+  // Among equals it's the one that left first, and it's none if no aircraft is under way.
+  loudest: List<Source?>,
+}
+
+pub fn Sky.overflights(self, ear: Position) -> Overflights {
+  var energies = List.filled(@seconds, 0.0), loudest = List<Source?>.filled(@seconds, none)
+  for _, path in @paths {
+    flyover = path.flyover(ear)
+    for left in path.departures {
+      add_from(edit energies, left.second, flyover)
+      keep_loudest(edit loudest, left, flyover)
+    }
+  }
+
+  Overflights { energies, loudest }
+}
+
+fn keep_loudest(edit loudest: [Source?], left: Departure, flyover: [F64]) {
+  for elapsed, energy in flyover.first_items(loudest.size - left.second) {
+    source = Source { flight: left.flight, left_at: left.second, energy }
+    if source.outranks(loudest[left.second + elapsed]) { loudest[left.second + elapsed] = source }
+  }
+}
+
+fn Source.outranks(self, rival: Source?) -> Bool {
+  other = rival else return true
+  @energy > other.energy or (@energy == other.energy and @left_at < other.left_at)
 }

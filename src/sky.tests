@@ -63,6 +63,24 @@ test "a flight in the last second is heard for that second" {
   expect heard[398..].map(level => level.round_to(2)) == [0.0, 80.0]
 }
 
+fn loudest_by_the_fence(sky: Sky) -> List<Size?> {
+  ear = Position.over(by_the_fence.place, 0.0)
+  sky.overflights(ear).loudest.map(source => source?.flight)
+}
+
+test "the loudest flight is named for as long as any is under way" {
+  // The second jet starts its roll beside the fence, when the first is far away.
+  loudest = loudest_by_the_fence(sky_of([(jet, to_the_east, 10), (jet, to_the_east, 70)]))
+  expect loudest[9] is none and loudest[380] is none
+  expect loudest[10..70].all(flight => flight == 0) and loudest[70..380].all(flight => flight == 1)
+}
+
+test "of equally loud flights, the one that left first is named, whichever path it's on" {
+  // Each is as loud as the first row of its table while it's within 100 meters.
+  sky = sky_of([(jet, to_the_east, 0), (jet, each(to_the_east, 2), 200), (jet, to_the_east, 201)])
+  expect sky.overflights(Position.over(point(0.0, 0.0), 0.0)).loudest[202]?.flight == 1
+}
+
 type Nearby = Int where -9000 <= it <= 9000
 type Takeoff { is_heavy: Bool, goes_west: Bool, second: u8 }
 
@@ -163,7 +181,9 @@ fn model_level(rows: [NoiseRow], distance: F64) -> F64 {
   near.level + share * (far.level - near.level)
 }
 
-test "at any airport, levels and their average agree with following each flight" (seed: u32) {
+test "at any airport, levels, their average and the loudest flight agree with following each flight" (
+  seed: u32,
+) {
   // This leaves the slowest aircraft time to finish its flight.
   expect_as_modeled(Plan { ..random_plan(seed), seconds: 1000 }, ~seed)
 }
@@ -190,17 +210,24 @@ fn expect_as_modeled(night: Plan, seed: u32) {
     background: 50.0 * rng.float(),
   }
 
-  levels = Sky(night, departures).levels(home)
+  sky = Sky(night, departures)
+  levels = sky.levels(home)
+  heard = sky.overflights(Position.over(place, home.height))
 
   var all_night = 0.0
   for now in 0..night.seconds {
-    var energy = F64(10).pow(home.background / 10.0)
+    var energy = F64(10).pow(home.background / 10.0), own_levels = List<(Size, F64)>()
     for left in departures {
       (east, north, up) = model_position(night, left, now) else continue
       distance = (east - place.east).hypot(north - place.north).hypot(up - home.height)
       rows = night.aircraft[night.flights[left.flight].aircraft].noise
       energy += F64(10).pow(model_level(rows, distance) / 10.0)
+      own_levels.push((left.flight, model_level(rows, distance)))
     }
+
+    expect heard.loudest[now]?.flight == own_levels.max_by(own => own.1).map(own => own.0)
+    with_background = heard.energies[now] + F64(10).pow(home.background / 10.0)
+    expect (10.0 * (with_background / energy).log10()).abs() < 1e-9
 
     expect (levels[now] - 10.0 * energy.log10()).abs() < 1e-9
     all_night += energy
