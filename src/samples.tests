@@ -1,7 +1,9 @@
 // The airports that the other tests share.
 
 import random
+import ./home { Home }
 import ./plan { Aircraft, Flight, Plan, Route, Runway }
+import ./sky { ListeningPoint }
 import ./sound { NoiseRow }
 import ./units { Bearing, Coordinate, Knots, Point, Second }
 import ./wind { Wind }
@@ -62,6 +64,17 @@ pub fn calm_plan(flights: [Flight]) -> Plan {
     flights,
     winds: [wind_from(0, 0.0)],
   }
+}
+
+// Two people who are in bed for the first hour, under the way east.
+pub const couple = Home {
+  point: ListeningPoint { place: point(6000.0, 0.0), height: 4.0, background: 32.0 },
+  residents: 2,
+  insulation: 15.0,
+  waking_level: 45.0,
+  settling_time: 600,
+  bedtime: 0,
+  rising_time: 3600,
 }
 
 // Five minutes at an airport where nothing is round or straight, runways often tie, and the wind

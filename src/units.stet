@@ -15,6 +15,9 @@ pub type Knots = F64 where 0.0 <= it <= 1000.0
 // A length of time in whole seconds, of up to a day.
 pub type Period = Int where 1 <= it <= 86_400
 
+// A time in the night or a length of time, in whole seconds, from none to a day.
+pub type UpToADay = Int where 0 <= it <= 86_400
+
 pub type Meters = F64 where 1.0 <= it <= 1e7
 pub type MetersPerSecond = F64 where 1.0 <= it <= 1000.0
 
@@ -26,3 +29,6 @@ pub data Point { east: Coordinate, north: Coordinate }
 
 // Meters above the runways, or below them.
 pub type Height = F64 where -1e4 <= it <= 1e4
+
+// The number of people in one home.
+pub type Residents = Int where 1 <= it <= 1_000_000

@@ -1,0 +1,49 @@
+// Decides which seconds a home spends awake, and which flight each of them is charged to.
+
+import ./climb { Position }
+import ./sky { ListeningPoint, Overflights }
+import ./sound { energy_of, level_of }
+import ./units { Decibels, Residents, UpToADay }
+
+// A listening point whose residents sleep and wake together.
+pub data Home {
+  // Its background plays no part in waking.
+  point: ListeningPoint,
+  residents: Residents,
+  // How much quieter the aircraft are indoors.
+  insulation: Decibels,
+  // The lowest indoor level that disturbs.
+  waking_level: Decibels,
+  // How many seconds the residents stay awake after one that disturbs.
+  settling_time: UpToADay,
+  // They're in bed from `bedtime` up to but not including `rising_time`, which has to be later, or
+  // until the night ends. Both are in seconds since the night began.
+  bedtime: UpToADay,
+  rising_time: UpToADay,
+}
+
+pub fn Home.ear(self) -> Position { Position.over(@point.place, @point.height) }
+
+// The level indoors, when the aircraft together have this energy outside. It's counted from the
+// waking level, so that rounding can't take a sound that's just at that level below it.
+pub fn Home.indoor_level(self, energy: F64) -> F64 {
+  @waking_level + level_of(energy / energy_of(@waking_level + @insulation))
+}
+
+// Returns the flight that each second is charged to, or none where the residents are asleep or not
+// yet in bed. The list ends when they rise or the night does.
+pub fn Home.charged_flights(self, heard: Overflights) -> List<Size?> {
+  var charged = List<Size?>(), blamed: Size? = none, awake_until = 0
+  for now in 0..min(@rising_time, heard.loudest.size) {
+    if now >= @bedtime
+        and heard.loudest[now] is some(source)
+        and @indoor_level(heard.energies[now]) >= @waking_level {
+      blamed = source.flight
+      awake_until = now + @settling_time
+    }
+
+    charged.push(if now <= awake_until { blamed } else { none })
+  }
+
+  charged
+}
