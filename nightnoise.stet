@@ -1,9 +1,11 @@
 // Flies a night's departures over a town, and reports what its neighborhoods hear.
 
 import ./src/exposure { Exposure }
+import ./src/home { Home }
 import ./src/input  // C++ calls its exports before those below.
 import ./src/plan { BadPlan, Plan }
 import ./src/sky { ListeningPoint, Sky }
+import ./src/sleep { Sleep }
 import ./src/sound { average_level }
 import ./src/tower { Departure, Timetable }
 import ./src/units { Decibels }
@@ -140,4 +142,11 @@ fn keep_louder(edit loudest: [F64], levels: [F64]) {
   for second, level in levels {
     if level > loudest[second] { loudest[second] = level }
   }
+}
+
+// Reports when one home is awake, and which flights are to blame.
+export fn Night.sleep(self, home: Home) -> Sleep {
+  require home.bedtime < home.rising_time
+
+  Sleep.of(home, @sky.overflights(home.ear()))
 }

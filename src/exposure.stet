@@ -74,7 +74,7 @@ pub fn Exposure.of(levels: [F64], threshold: Decibels) -> Exposure {
   }
 }
 
-fn loudest_second(levels: [F64]) -> Second {
+pub fn loudest_second(levels: [F64]) -> Second {
   require not levels.is_empty()
   claim result < levels.size and every level in levels { not level > levels[result] }
   claim every t in 0..result { not levels[t] >= levels[result] }

@@ -1,0 +1,148 @@
+// When homes are woken, and by which flights.
+
+import ../nightnoise { Night }
+import /src/home { Home }
+import /src/plan { Aircraft, Plan, Route, Runway }
+import /src/samples { city, couple, flight_at, point, wind_from }
+import /src/sky { ListeningPoint }
+import /src/sleep { Sleep }
+import /src/sound { NoiseRow }
+import /src/units { Second }
+
+// An hour in which jets are due at these seconds, to fly east over the couple's home.
+fn jets_at(scheduled: [Second]) -> Plan {
+  noise = [
+    NoiseRow { distance: 60.0, level: 99.0 },
+    NoiseRow { distance: 300.0, level: 82.0 },
+    NoiseRow { distance: 1200.0, level: 64.0 },
+    NoiseRow { distance: 15_000.0, level: 20.0 },
+  ]
+
+  Plan {
+    seconds: 3600,
+    tailwind_limit: 5.0,
+    runway_change_spacing: 300,
+    runways: [Runway { start: point(0.0, 0.0), heading: 90, length: 2500.0, rank: 0 }],
+    routes: [Route { runway: 0, destination: city, waypoints: [point(40_000.0, 0.0)] }],
+    aircraft: [Aircraft { roll: 1800.0, speed: 85.0, climb_rate: 11.0, spacing: 90, noise }],
+    flights: scheduled.map(second => flight_at(second)),
+    winds: [wind_from(90, 4.0)],
+  }
+}
+
+// Each awakening's first and last second, and its flights with their seconds.
+fn awakenings(sleep: Sleep) -> List<Text> {
+  sleep.awakenings.map(woken => {
+    charges = woken.charges.map(charge => "flight {charge.flight} for {charge.seconds}")
+    "{woken.start} to {woken.end - 1}: {charges.join(", ")}"
+  })
+}
+
+fn peaks(sleep: Sleep) -> List<(F64, Int)> {
+  sleep.awakenings.map(woken => (woken.peak.round_to(2), Int(woken.peak_at)))
+}
+
+// Its first and last second.
+fn longest_sleep(sleep: Sleep) -> (Int, Int)? {
+  sleep.longest_sleep.map(rest => (Int(rest.start), rest.end - 1))
+}
+
+test "one flight wakes a home once, whatever its background" {
+  home = Home { ..couple, point: ListeningPoint { ..couple.point, background: each(32.0, 70.0) } }
+  sleep = Night.fly(jets_at([600])).sleep(home)
+  expect awakenings(sleep) == ["675 to 1307: flight 0 for 633"]
+  expect peaks(sleep) == [(59.49, 691)]
+  expect (sleep.awake_seconds, sleep.asleep_seconds) == (633, 2967)
+  expect longest_sleep(sleep) == (1308, 3599)
+}
+
+test "a home sleeps through with enough insulation, or with no flights" {
+  insulated = Night.fly(jets_at([600])).sleep(Home { ..couple, insulation: 30.0 })
+  expect insulated.awakenings.is_empty() and longest_sleep(insulated) == (0, 3599)
+  expect Night.fly(jets_at([])).sleep(Home { ..couple, insulation: 0.0, waking_level: 0.0 })
+    == insulated
+}
+
+test "two events are one awakening, unless there's a second of sleep between them" {
+  (just_in_time, too_late) = (Night.fly(jets_at([600, 1233])), Night.fly(jets_at([600, 1234])))
+  expect awakenings(just_in_time.sleep(couple))
+    == ["675 to 1940: flight 0 for 633, flight 1 for 633"]
+  expect awakenings(too_late.sleep(couple))
+    == ["675 to 1307: flight 0 for 633", "1309 to 1941: flight 1 for 633"]
+  expect awakenings(just_in_time.sleep(Home { ..couple, settling_time: 0 }))
+    == ["675 to 707: flight 0 for 33", "1308 to 1340: flight 1 for 33"]
+  expect just_in_time.listen(couple.point, 60.0).exposure.events == 2
+  expect too_late.listen(couple.point, 60.0).exposure.events == 2
+}
+
+// Two flights that are 70 dB everywhere, and leave at seconds 600 and 690.
+fn two_equally_loud() -> Night {
+  var plan = jets_at([600, 600])
+  plan.aircraft[0].noise = [NoiseRow { distance: 100_000.0, level: 70.0 }]
+  Night.fly(plan)
+}
+
+test "of two equally loud flights, the one that left first is charged" {
+  sleep = two_equally_loud().sleep(Home { ..couple, insulation: 25.0 })
+  expect awakenings(sleep) == ["600 to 1781: flight 0 for 492, flight 1 for 690"]
+  expect peaks(sleep) == [(48.01, 690)]
+}
+
+test "two flights together can wake a home that neither would" {
+  home = Home { ..couple, insulation: 25.0, waking_level: 47.0 }
+  expect awakenings(two_equally_loud().sleep(home)) == ["690 to 1691: flight 0 for 1002"]
+}
+
+test "an awakening is cut to the time in bed" {
+  sleep = Night.fly(jets_at([600])).sleep(Home { ..couple, bedtime: 700, rising_time: 1000 })
+  expect awakenings(sleep) == ["700 to 999: flight 0 for 300"]
+  expect peaks(sleep) == [(52.15, 700)]
+  expect sleep.asleep_seconds == 0 and sleep.longest_sleep is none
+}
+
+test "a flight just before bedtime keeps nobody awake" {
+  sleep = Night.fly(jets_at([600])).sleep(Home { ..couple, bedtime: 708 })
+  expect sleep.awakenings.is_empty() and sleep.asleep_seconds == 2892
+}
+
+test "a home that goes to bed once the night has ended is neither awake nor asleep" {
+  home = Home { ..couple, bedtime: each(3600, 4000), rising_time: 5000 }
+  expect Night.fly(jets_at([600])).sleep(home)
+    == Sleep { awake_seconds: 0, asleep_seconds: 0, longest_sleep: none, awakenings: [] }
+}
+
+test "an awakening ends with the night" {
+  sleep = Night.fly(jets_at([3400])).sleep(Home { ..couple, rising_time: 5000 })
+  expect awakenings(sleep) == ["3475 to 3599: flight 0 for 125"]
+  expect sleep.asleep_seconds == 3475
+}
+
+// Flight 0 leaves at second 2000, the wind holds flight 1 until 900, and flight 2 is grounded.
+fn out_of_order() -> Night {
+  winds = [wind_from(270, 10.0), wind_from(90, 4.0, since: 900)]
+  Night.fly(Plan { ..jets_at([2000, 600, 3600]), winds })
+}
+
+test "flights are named by their position in the plan, and not by when they left" {
+  expect awakenings(out_of_order().sleep(couple))
+    == ["975 to 1607: flight 1 for 633", "2075 to 2707: flight 0 for 633"]
+}
+
+test "of two sleeps that are equally long, the earlier is reported" {
+  sleep = Night.fly(jets_at([600])).sleep(Home { ..couple, rising_time: 1308 + 675 })
+  expect sleep.asleep_seconds == 2 * 675 and longest_sleep(sleep) == (0, 674)
+}
+
+test "a flight that's drowned out and then heard again is listed once" {
+  var plan = jets_at([600, 600])
+  plan.aircraft.push(Aircraft {
+    ..plan.aircraft[0],
+    noise: [NoiseRow { distance: 100_000.0, level: 60.0 }],
+  })
+
+  plan.flights[0].aircraft = 1
+
+  // The jet is over 60 dB for 33 seconds, in the midst of the other's 492.
+  expect awakenings(Night.fly(plan).sleep(Home { ..couple, settling_time: 0 }))
+    == ["600 to 1091: flight 0 for 459, flight 1 for 33"]
+}
