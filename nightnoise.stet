@@ -7,6 +7,7 @@ import ./src/plan { BadPlan, Plan }
 import ./src/sky { ListeningPoint, Sky }
 import ./src/sleep { Sleep }
 import ./src/sound { average_level }
+import ./src/toll { Toll, rank_flights, residents_woken }
 import ./src/tower { Departure, Timetable }
 import ./src/units { Decibels }
 
@@ -149,4 +150,26 @@ export fn Night.sleep(self, home: Home) -> Sleep {
   require home.bedtime < home.rising_time
 
   Sleep.of(home, @sky.overflights(home.ear()))
+}
+
+pub data SleepReport {
+  // In the order that the homes were given.
+  homes: List<Sleep>,
+  // How many residents were woken at least once.
+  residents_woken: Int,
+  // Each flight that's charged with anything. Most wakings come first, then most lost sleep, and
+  // then the flight that left first.
+  flights: List<Toll>,
+}
+
+// Reports on each of these homes, and on what each flight cost all of them.
+export fn Night.survey_sleep(self, homes: [Home]) -> SleepReport {
+  require not homes.is_empty(), homes.all(home => home.bedtime < home.rising_time)
+
+  sleeps = homes.map(home => @sleep(home))
+  SleepReport {
+    residents_woken: residents_woken(homes, sleeps),
+    flights: rank_flights(@departures(), homes, sleeps),
+    homes: sleeps,
+  }
 }

@@ -1,13 +1,13 @@
 // When homes are woken, and by which flights.
 
-import ../nightnoise { Night }
+import ../nightnoise { Night, SleepReport }
 import /src/home { Home }
 import /src/plan { Aircraft, Plan, Route, Runway }
 import /src/samples { city, couple, flight_at, point, wind_from }
 import /src/sky { ListeningPoint }
 import /src/sleep { Sleep }
 import /src/sound { NoiseRow }
-import /src/units { Second }
+import /src/units { Coordinate, Second }
 
 // An hour in which jets are due at these seconds, to fly east over the couple's home.
 fn jets_at(scheduled: [Second]) -> Plan {
@@ -145,4 +145,46 @@ test "a flight that's drowned out and then heard again is listed once" {
   // The jet is over 60 dB for 33 seconds, in the midst of the other's 492.
   expect awakenings(Night.fly(plan).sleep(Home { ..couple, settling_time: 0 }))
     == ["600 to 1091: flight 0 for 459, flight 1 for 33"]
+}
+
+// Each flight with its wakings and its lost sleep.
+fn tolls(report: SleepReport) -> List<(Int, Int, Int)> {
+  report.flights.map(toll => (Int(toll.flight), toll.wakings, toll.lost_sleep))
+}
+
+fn couple_at(east: Coordinate, north: Coordinate) -> Home {
+  Home { ..couple, point: ListeningPoint { ..couple.point, place: point(east, north) } }
+}
+
+test "a flight that's never the loudest isn't listed" {
+  home = Home { ..couple, insulation: 25.0, waking_level: 47.0 }
+  expect tolls(two_equally_loud().survey_sleep([home])) == [(0, 2, 2004)]
+}
+
+test "flights with the same toll are listed in the order that they left" {
+  expect tolls(out_of_order().survey_sleep([couple])) == [(1, 2, 1266), (0, 2, 1266)]
+}
+
+test "flights are ranked by their wakings before their lost sleep" {
+  report = Night.fly(jets_at([600, 900, 2400])).survey_sleep([
+    couple,
+    Home { ..couple_at(-500.0, 0.0), residents: 3, bedtime: 1000 },
+    Home { ..couple_at(0.0, 20_000.0), residents: 50 },
+  ])
+  expect awakenings(report.homes[0])
+    == ["675 to 1607: flight 0 for 300, flight 1 for 633", "2475 to 3107: flight 2 for 633"]
+  expect awakenings(report.homes[1]) == ["2400 to 3031: flight 2 for 632"]
+  expect report.homes[2].awakenings.is_empty()
+  expect report.residents_woken == 5
+  expect tolls(report) == [(2, 5, 3162), (0, 2, 600), (1, 0, 1266)]
+}
+
+test "of flights with equal wakings, the one that cost more sleep comes first" {
+  report = Night.fly(jets_at([600, 2400])).survey_sleep([Home { ..couple, bedtime: 700 }])
+  expect tolls(report) == [(1, 2, 1266), (0, 2, 1216)]
+}
+
+test "a home that's listed twice counts twice" {
+  report = Night.fly(jets_at([600])).survey_sleep([couple, couple])
+  expect report.residents_woken == 4 and tolls(report) == [(0, 4, 2532)]
 }
