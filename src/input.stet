@@ -3,11 +3,13 @@
 //
 // Each type here mirrors the one whose name it begins with, which says what its fields mean.
 
+import ./home { Home }
 import ./plan { Aircraft, Flight, Plan, Route, Runway }
 import ./sky { ListeningPoint }
 import ./sound { NoiseRow }
 import ./units {
-  Bearing, Coordinate, Decibels, Height, Knots, Meters, MetersPerSecond, Period, Point, Second,
+  Bearing, Coordinate, Decibels, Height, Knots, Meters, MetersPerSecond, Period, Point, Residents,
+  Second, UpToADay,
 }
 import ./wind { Wind }
 
@@ -42,6 +44,16 @@ pub data PlanInput {
 }
 
 pub data ListeningPointInput { place: PointInput, height: F64, background: F64 }
+
+pub data HomeInput {
+  point: ListeningPointInput,
+  residents: Int,
+  insulation: F64,
+  waking_level: F64,
+  settling_time: Int,
+  bedtime: Int,
+  rising_time: Int,
+}
 
 // Returns the plan that has these numbers, or names one that's out of range.
 export fn PlanInput.checked(self) -> Plan fails BadInput {
@@ -108,6 +120,43 @@ export fn checked_threshold(threshold: F64) -> Decibels fails BadInput {
   claim if succeeds { result == threshold } else { Decibels.of(threshold) is none }
 
   decibels("threshold", threshold)
+}
+
+// Returns the home that has these numbers, or says what's wrong with them.
+export fn checked_home(given: HomeInput) -> Home fails BadInput {
+  home = given.checked()
+  check_rising("a home", home)
+  home
+}
+
+// Returns the homes for a survey of their sleep, or says why they can't make one.
+export fn checked_homes(given: [HomeInput]) -> List<Home> fails BadInput {
+  if given.is_empty() {
+    fail BadInput { message: "a list of homes needs at least one home" }
+  }
+
+  homes = check_each("home", given, home => home.checked())
+  for at, home in homes { check_rising("home {at}", home) }
+
+  homes
+}
+
+fn check_rising(name: Str, home: Home) {
+  if home.rising_time <= home.bedtime {
+    fail BadInput { message: "{name} has to rise later than its bedtime" }
+  }
+}
+
+fn HomeInput.checked(self) -> Home {
+  Home {
+    point: @point.checked() catch problem { fail BadInput { message: "point.{problem.message}" } },
+    residents: residents("residents", @residents),
+    insulation: decibels("insulation", @insulation),
+    waking_level: decibels("waking_level", @waking_level),
+    settling_time: up_to_a_day("settling_time", @settling_time),
+    bedtime: up_to_a_day("bedtime", @bedtime),
+    rising_time: up_to_a_day("rising_time", @rising_time),
+  }
 }
 
 fn RunwayInput.checked(self) -> Runway {
@@ -199,7 +248,9 @@ fn meters_per_second(field: Str, value: F64) -> MetersPerSecond {
 
 fn period(field: Str, value: Int) -> Period { in_range(field, value, 1, 86_400) }
 fn position(field: Str, value: Int) -> Size { in_range(field, value, 0, 1 << 56) }
+fn residents(field: Str, value: Int) -> Residents { in_range(field, value, 1, 1_000_000) }
 fn second(field: Str, value: Int) -> Second { in_range(field, value, 0, Int.max_value()) }
+fn up_to_a_day(field: Str, value: Int) -> UpToADay { in_range(field, value, 0, 86_400) }
 
 fn in_range<Number: Ordered + Plain + Shown>(
   field: Str,

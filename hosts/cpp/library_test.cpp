@@ -100,6 +100,29 @@ void a_night_can_be_all_quiet_or_all_loud() {
   CHECK(!night.listen(east_home, 30).exposure.longest_quiet);
 }
 
+// It's woken by the same seconds that are loud at a threshold of 60.
+Home home_at(const ListeningPoint &point, int64_t residents) {
+  return {.point = point, .residents = residents, .insulation = 15, .waking_level = 45,
+          .settling_time = 100, .bedtime = 0, .rising_time = 3600};
+}
+
+void each_side_of_town_is_woken_by_its_own_flight() {
+  Home napping = home_at(east_home, 1);
+  napping.bedtime = 1060;
+  napping.rising_time = 1070;
+  const SleepReport report =
+      Night(turning_wind()).survey_sleep({home_at(east_home, 2), home_at(west_home, 5), napping});
+  CHECK(report.homes.size() == 3 && report.residents_woken == 8);
+  CHECK(report.homes[0].awakenings.size() == 1 && report.homes[0].awakenings[0].start == 1051);
+  CHECK(report.homes[1].awakenings.size() == 1 && report.homes[1].awakenings[0].start == 2451);
+  CHECK(report.homes[2].awake_seconds == 10 && !report.homes[2].longest_sleep);
+
+  CHECK(report.flights.size() == 2);
+  const Toll west = report.flights[0], east = report.flights[1];
+  CHECK(west.flight == 0 && west.wakings == 5 && west.lost_sleep == 5 * 118);
+  CHECK(east.flight == 1 && east.wakings == 3 && east.lost_sleep == 2 * 118 + 10);
+}
+
 void a_bad_plan_throws() {
   Plan plan = turning_wind();
   const auto fly = [&] { Night night(plan); };
@@ -161,6 +184,19 @@ void threads_can_share_a_night() {
   }
 }
 
+void threads_can_survey_sleep_at_once() {
+  const Night night(turning_wind());
+  std::vector<std::jthread> threads;
+  for (int64_t residents = 1; residents <= 4; residents++) {
+    threads.emplace_back([&night, residents] {
+      for (int round = 0; round < 200; round++) {
+        const SleepReport report = night.survey_sleep({home_at(east_home, residents)});
+        CHECK(report.flights.size() == 1 && report.flights[0].lost_sleep == residents * 118);
+      }
+    });
+  }
+}
+
 }  // namespace
 
 int main() {
@@ -171,8 +207,10 @@ int main() {
   a_neighborhood_peaks_on_its_hill();
   a_neighborhood_rests_between_its_events();
   a_night_can_be_all_quiet_or_all_loud();
+  each_side_of_town_is_woken_by_its_own_flight();
   a_bad_plan_throws();
   a_refusal_names_its_fault();
   a_bad_question_throws_and_leaves_the_night_usable();
   threads_can_share_a_night();
+  threads_can_survey_sleep_at_once();
 }

@@ -19,13 +19,17 @@
 
 namespace nightnoise {
 
+using Charge = nightnoise_Charge;
 using Departure = nightnoise_Departure;
 using Flight = nightnoise_FlightInput;
+using Home = nightnoise_HomeInput;
 using ListeningPoint = nightnoise_ListeningPointInput;
 using NoiseRow = nightnoise_NoiseRowInput;
 using Point = nightnoise_PointInput;
 using Runway = nightnoise_RunwayInput;
 using Spell = nightnoise_Spell;
+using Stretch = nightnoise_Stretch;
+using Toll = nightnoise_Toll;
 using Wind = nightnoise_WindInput;
 
 // A plan that can't be flown, or a number that's out of its range.
@@ -78,6 +82,27 @@ struct NeighborhoodReport {
   std::vector<PointReport> points;
 };
 
+struct Awakening {
+  int64_t start;
+  int64_t end;
+  double peak;
+  int64_t peak_at;
+  std::vector<Charge> charges;
+};
+
+struct Sleep {
+  int64_t awake_seconds;
+  int64_t asleep_seconds;
+  std::optional<Stretch> longest_sleep;
+  std::vector<Awakening> awakenings;
+};
+
+struct SleepReport {
+  std::vector<Sleep> homes;
+  int64_t residents_woken;
+  std::vector<Toll> flights;
+};
+
 namespace detail {
 
 // With a capacity of 0, the library only reads the items.
@@ -113,6 +138,17 @@ inline PointReport from_c(const nightnoise_PointReport &report) {
   return {report.average, from_c(report.exposure)};
 }
 
+inline Sleep from_c(const nightnoise_Sleep &made) {
+  Sleep sleep = {made.awake_seconds, made.asleep_seconds, std::nullopt, {}};
+  if (made.longest_sleep.is_some) sleep.longest_sleep = made.longest_sleep.value;
+  for (size_t i = 0; i < made.awakenings.size; i++) {
+    const nightnoise_Awakening &woken = made.awakenings.data[i];
+    sleep.awakenings.push_back(
+        {woken.start, woken.end, woken.peak, woken.peak_at, to_vector(woken.charges)});
+  }
+  return sleep;
+}
+
 [[noreturn]] inline void refuse(nightnoise_BadInput &problem) {
   const auto guard = drop_later(problem, nightnoise_drop_BadInput);
   throw Error(std::string(problem.message.data, problem.message.size));
@@ -132,6 +168,20 @@ inline nightnoise_ListeningPointList checked(const std::vector<ListeningPoint> &
   nightnoise_ListeningPointListOrBadInput result;
   check(nightnoise_try_checked_neighborhood(nullptr, {points.data(), points.size()}, &result));
   if (result.kind != nightnoise_ListeningPointListOrBadInput_ok) refuse(result.failed);
+  return result.ok;
+}
+
+inline nightnoise_Home checked(const Home &home) {
+  nightnoise_HomeOrBadInput result;
+  check(nightnoise_try_checked_home(nullptr, &home, &result));
+  if (result.kind != nightnoise_HomeOrBadInput_ok) refuse(result.failed);
+  return result.ok;
+}
+
+inline nightnoise_HomeList checked(const std::vector<Home> &homes) {
+  nightnoise_HomeListOrBadInput result;
+  check(nightnoise_try_checked_homes(nullptr, {homes.data(), homes.size()}, &result));
+  if (result.kind != nightnoise_HomeListOrBadInput_ok) refuse(result.failed);
   return result.ok;
 }
 
@@ -240,6 +290,30 @@ class Night {
     NeighborhoodReport report = {detail::from_c(made.exposure), {}};
     for (size_t i = 0; i < made.points.size; i++) {
       report.points.push_back(detail::from_c(made.points.data[i]));
+    }
+    return report;
+  }
+
+  Sleep sleep(const Home &given) const {
+    const nightnoise_Home home = detail::checked(given);
+    nightnoise_Sleep made;
+    detail::check(nightnoise_try_Night_sleep(nullptr, &night_, &home, &made));
+    const auto guard = detail::drop_later(made, nightnoise_drop_Sleep);
+    return detail::from_c(made);
+  }
+
+  SleepReport survey_sleep(const std::vector<Home> &given) const {
+    nightnoise_HomeList homes = detail::checked(given);
+    const auto homes_guard = detail::drop_later(homes, nightnoise_drop_HomeList);
+
+    const nightnoise_HomeSlice lent = {homes.data, homes.size};
+    nightnoise_SleepReport made;
+    detail::check(nightnoise_try_Night_survey_sleep(nullptr, &night_, lent, &made));
+    const auto guard = detail::drop_later(made, nightnoise_drop_SleepReport);
+
+    SleepReport report = {{}, made.residents_woken, detail::to_vector(made.flights)};
+    for (size_t i = 0; i < made.homes.size; i++) {
+      report.homes.push_back(detail::from_c(made.homes.data[i]));
     }
     return report;
   }

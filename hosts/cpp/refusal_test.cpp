@@ -12,6 +12,8 @@ using namespace nightnoise;
 namespace {
 
 constexpr ListeningPoint home = {.place = {6000, 0}, .height = 4, .background = 32};
+constexpr Home couple = {.point = home, .residents = 2, .insulation = 15, .waking_level = 45,
+                         .settling_time = 600, .bedtime = 0, .rising_time = 3600};
 
 Plan one_flight() {
   return {
@@ -59,6 +61,33 @@ void a_question_is_told_what_is_wrong_and_leaves_the_night_as_it_was() {
   CHECK(levels[1091] > home.background && levels[1092] == home.background);
 }
 
+void a_home_is_told_what_is_wrong_and_leaves_the_night_as_it_was() {
+  const Night night(one_flight());
+  Home drafty = couple, empty = couple, restless = couple;
+  drafty.insulation = -1;
+  empty.residents = 0;
+  restless.bedtime = 1000;
+  CHECK(refusal([&] { night.survey_sleep({couple, couple, drafty}); }) ==
+        "home 2: insulation is -1, but its range is 0 to 200");
+  CHECK(refusal([&] { night.sleep(empty); }) == "residents is 0, but its range is 1 to 1000000");
+  for (const int64_t too_soon : {1000, 999}) {
+    restless.rising_time = too_soon;
+    CHECK(refusal([&] { night.survey_sleep({couple, restless}); }) ==
+          "home 1 has to rise later than its bedtime");
+    CHECK(refusal([&] { night.sleep(restless); }) == "a home has to rise later than its bedtime");
+  }
+  CHECK(refusal([&] { night.survey_sleep({}); }) == "a list of homes needs at least one home");
+
+  const Sleep sleep = night.sleep(couple);
+  CHECK(sleep.awakenings.size() == 1 && sleep.awake_seconds == 633 && sleep.asleep_seconds == 2967);
+  CHECK(sleep.longest_sleep.value().start == 1308 && sleep.longest_sleep.value().end == 3600);
+  const Awakening &woken = sleep.awakenings[0];
+  CHECK(woken.start == 675 && woken.end == 1308);
+  CHECK(std::abs(woken.peak - 59.49) < 0.005 && woken.peak_at == 691);
+  CHECK(woken.charges.size() == 1);
+  CHECK(woken.charges[0].flight == 0 && woken.charges[0].seconds == 633);
+}
+
 template <class Number>
 struct Range {
   Number low, high;
@@ -74,7 +103,9 @@ const Range<double> meters_per_second = {1, 1000, "1 to 1000"};
 const Range<int64_t> bearing = {0, 360, "0 to 360"};
 const Range<int64_t> period = {1, 86400, "1 to 86400"};
 const Range<int64_t> position = {0, int64_t{1} << 56, "0 to 72057594037927936"};
+const Range<int64_t> residents = {1, 1000000, "1 to 1000000"};
 const Range<int64_t> second = {0, INT64_MAX, "0 to 9223372036854775807"};
+const Range<int64_t> up_to_a_day = {0, 86400, "0 to 86400"};
 
 // Checks that the call takes this number at each end of its range, and names it beyond either.
 template <class Number>
@@ -182,11 +213,33 @@ void every_number_in_a_question_is_named() {
   try_range(survey, threshold, "threshold", decibels);
 }
 
+void try_home(const std::function<void()> &call, Home &given, const std::string &in) {
+  try_point(call, given.point, in + "point.");
+  try_range(call, given.residents, in + "residents", residents);
+  try_range(call, given.insulation, in + "insulation", decibels);
+  try_range(call, given.waking_level, in + "waking_level", decibels);
+  try_range(call, given.settling_time, in + "settling_time", up_to_a_day);
+  try_range(call, given.bedtime, in + "bedtime", up_to_a_day);
+  try_range(call, given.rising_time, in + "rising_time", up_to_a_day);
+}
+
+void every_number_in_a_home_is_named() {
+  const Night night(one_flight());
+  std::vector<Home> homes(3, couple);
+  const auto sleep = [&] { night.sleep(homes[0]); };
+  const auto survey_sleep = [&] { night.survey_sleep(homes); };
+
+  try_home(sleep, homes[0], "");
+  for (size_t i = 0; i < homes.size(); i++) try_home(survey_sleep, homes[i], item("home", i));
+}
+
 }  // namespace
 
 int main() {
   every_number_in_a_plan_is_named();
   every_number_in_a_question_is_named();
+  every_number_in_a_home_is_named();
   a_plan_is_told_which_number_is_wrong();
   a_question_is_told_what_is_wrong_and_leaves_the_night_as_it_was();
+  a_home_is_told_what_is_wrong_and_leaves_the_night_as_it_was();
 }
