@@ -1,7 +1,8 @@
 // Decides which seconds a home spends awake, and which flight each of them is charged to.
 
 import ./climb { Position }
-import ./sky { ListeningPoint, Overflights }
+import ./loudest { Loudest }
+import ./sky { ListeningPoint }
 import ./sound { energy_of, level_of }
 import ./units { Decibels, Residents, UpToADay }
 
@@ -24,20 +25,20 @@ pub data Home {
 
 pub fn Home.ear(self) -> Position { Position.over(@point.place, @point.height) }
 
-// The level indoors, when the aircraft together have this energy outside. It's counted from the
-// waking level, so that rounding can't take a sound that's just at that level below it.
-pub fn Home.indoor_level(self, energy: F64) -> F64 {
-  @waking_level + level_of(energy / energy_of(@waking_level + @insulation))
+// Returns the levels indoors, when the aircraft together have these energies outside. They're
+// counted from the waking level, so that rounding can't take a sound that's just at that level
+// below it.
+pub fn Home.indoor_levels(self, energies: [F64]) -> List<F64> {
+  enough_to_wake = energy_of(@waking_level + @insulation)
+  energies.map(energy => @waking_level + level_of(energy / enough_to_wake))
 }
 
 // Returns the flight that each second is charged to, or none where the residents are asleep or not
 // yet in bed. The list ends when they rise or the night does.
-pub fn Home.charged_flights(self, heard: Overflights) -> List<Size?> {
+pub fn Home.charged_flights(self, levels: [F64], loudest: Loudest) -> List<Size?> {
   var charged = List<Size?>(), blamed: Size? = none, awake_until = 0
-  for now in 0..min(@rising_time, heard.loudest.size) {
-    if now >= @bedtime
-        and heard.loudest[now] is some(source)
-        and @indoor_level(heard.energies[now]) >= @waking_level {
+  for now in 0..min(@rising_time, levels.size) {
+    if now >= @bedtime and levels[now] >= @waking_level and loudest.at(now) is some(source) {
       blamed = source.flight
       awake_until = now + @settling_time
     }

@@ -1,18 +1,19 @@
 import ./samples { couple }
-import ./sky { Source }
+import ./tower { Departure }
 
 // Takes a character for each second, and returns one. A digit is a flight that's loud enough to
 // disturb, or that's charged. `-` is flight 9 when it's too quiet, and `.` is no flight.
 fn charged_in(night: Str, home: Home) -> Text {
-  var heard = Overflights { energies: [], loudest: [] }
-  for mark in night.bytes {
-    energy = energy_of(if mark.is_digit() { 70.0 } else { 50.0 })
-    source = Source { flight: Size(mark.to_digit(10) else 9), left_at: 0, energy }
-    heard.energies.push(if mark == '.' { 0.0 } else { energy })
-    heard.loudest.push(if mark == '.' { none } else { source })
+  var energies = List<F64>(), loudest = Loudest(night.size)
+  for second, mark in night.bytes {
+    energies.push(if mark == '.' { 0.0 } else if mark == '-' { 1e5 } else { 1e7 })
+    flight = Size(mark.to_digit(10) else 9)
+    left = Departure { flight, runway: 0, route: 0, second, tailwind: 0.0 }
+    if mark != '.' { loudest.hear(left, energies[second..]) }
   }
 
-  home.charged_flights(heard).map(flight => flight.map(number => "{number}") else ".").join("")
+  charged = home.charged_flights(home.indoor_levels(energies), loudest)
+  charged.map(flight => flight.map(number => "{number}") else ".").join("")
 }
 
 test "a home stays awake for just its settling time" {
@@ -43,7 +44,7 @@ test "a sound that's just at the waking level isn't rounded below it" {
         waking_level: F64(outdoors - insulation),
       }
 
-      expect home.indoor_level(energy_of(F64(outdoors))) == home.waking_level
+      expect home.indoor_levels([energy_of(F64(outdoors))])[0] == home.waking_level
     }
   }
 }

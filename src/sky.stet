@@ -1,6 +1,7 @@
 // Where the night's aircraft flew, and what that sounds like from the ground.
 
 import ./climb { Position, track }
+import ./loudest { Loudest }
 import ./plan { Plan }
 import ./sound { NoiseCurve, energy_of, is_noise_table, level_of }
 import ./tower { Departure }
@@ -173,38 +174,22 @@ fn add_from(edit totals: [F64], start: Second, flyover: [F64]) {
   for elapsed, energy in before_morning { totals[start + elapsed] += energy }
 }
 
-// One flight's own sound, at one place and second.
-pub data Source { flight: Size, left_at: Second, energy: F64 }
-
 // What one place hears of the aircraft, at each second of the night.
 pub data Overflights {
   // Of all the aircraft together.
   energies: List<F64>,
-  // Among equals it's the one that left first, and it's none if no aircraft is under way.
-  loudest: List<Source?>,
+  loudest: Loudest,
 }
 
 pub fn Sky.overflights(self, ear: Position) -> Overflights {
-  var energies = List.filled(@seconds, 0.0), loudest = List<Source?>.filled(@seconds, none)
+  var energies = List.filled(@seconds, 0.0), loudest = Loudest(@seconds)
   for _, path in @paths {
     flyover = path.flyover(ear)
     for left in path.departures {
       add_from(edit energies, left.second, flyover)
-      keep_loudest(edit loudest, left, flyover)
+      loudest.hear(left, flyover)
     }
   }
 
   Overflights { energies, loudest }
-}
-
-fn keep_loudest(edit loudest: [Source?], left: Departure, flyover: [F64]) {
-  for elapsed, energy in flyover.first_items(loudest.size - left.second) {
-    source = Source { flight: left.flight, left_at: left.second, energy }
-    if source.outranks(loudest[left.second + elapsed]) { loudest[left.second + elapsed] = source }
-  }
-}
-
-fn Source.outranks(self, rival: Source?) -> Bool {
-  other = rival else return true
-  @energy > other.energy or (@energy == other.energy and @left_at < other.left_at)
 }

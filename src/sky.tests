@@ -65,7 +65,8 @@ test "a flight in the last second is heard for that second" {
 
 fn loudest_by_the_fence(sky: Sky) -> List<Size?> {
   ear = Position.over(by_the_fence.place, 0.0)
-  sky.overflights(ear).loudest.map(source => source?.flight)
+  loudest = sky.overflights(ear).loudest
+  List.filled_by(sky.seconds, now => loudest.at(now)?.flight)
 }
 
 test "the loudest flight is named for as long as any is under way" {
@@ -78,7 +79,7 @@ test "the loudest flight is named for as long as any is under way" {
 test "of equally loud flights, the one that left first is named, whichever path it's on" {
   // Each is as loud as the first row of its table while it's within 100 meters.
   sky = sky_of([(jet, to_the_east, 0), (jet, each(to_the_east, 2), 200), (jet, to_the_east, 201)])
-  expect sky.overflights(Position.over(point(0.0, 0.0), 0.0)).loudest[202]?.flight == 1
+  expect sky.overflights(Position.over(point(0.0, 0.0), 0.0)).loudest.at(202)?.flight == 1
 }
 
 type Nearby = Int where -9000 <= it <= 9000
@@ -225,7 +226,7 @@ fn expect_as_modeled(night: Plan, seed: u32) {
       own_levels.push((left.flight, model_level(rows, distance)))
     }
 
-    expect heard.loudest[now]?.flight == own_levels.max_by(own => own.1).map(own => own.0)
+    expect heard.loudest.at(now)?.flight == own_levels.max_by(own => own.1).map(own => own.0)
     with_background = heard.energies[now] + F64(10).pow(home.background / 10.0)
     expect (10.0 * (with_background / energy).log10()).abs() < 1e-9
 

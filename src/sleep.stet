@@ -33,7 +33,8 @@ pub data Sleep {
 }
 
 pub fn Sleep.of(home: Home, heard: Overflights) -> Sleep {
-  charged = home.charged_flights(heard)
+  levels = home.indoor_levels(heard.energies)
+  charged = home.charged_flights(levels, heard.loudest)
   var sleep = Sleep { awake_seconds: 0, asleep_seconds: 0, longest_sleep: none, awakenings: [] }
   var start: Second = home.bedtime
   while start < charged.size {
@@ -45,13 +46,12 @@ pub fn Sleep.of(home: Home, heard: Overflights) -> Sleep {
       }
     } else {
       sleep.awake_seconds += end - start
-      levels = heard.energies[start..end].map(energy => home.indoor_level(energy))
-      loudest = loudest_second(levels)
+      peak_at = start + loudest_second(levels[start..end])
       sleep.awakenings.push(Awakening {
         start,
         end,
-        peak: levels[loudest],
-        peak_at: start + loudest,
+        peak: levels[peak_at],
+        peak_at,
         charges: tally(charged[start..end]),
       })
     }
@@ -72,8 +72,8 @@ fn end_of_stretch(charged: [Size?], start: Second) -> Second {
 
 fn tally(charged: [Size?]) -> List<Charge> {
   var seconds = Map<Size, Int>()
-  for each in charged {
-    if each is some(flight) { seconds.get_or_insert(flight, 0) += 1 }
+  for run in charged.chunks_by(flight => flight) {
+    if run[0] is some(flight) { seconds.get_or_insert(flight, 0) += run.size }
   }
 
   seconds.map((flight, count) => Charge { flight, seconds: count })
