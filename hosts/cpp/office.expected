@@ -28,10 +28,16 @@ Complaints
 01:15:00  4 Bell Lane
           loud for 49 s from 01:16:19, up to 84 dB
           loud for 34 s from 01:18:53, up to 72 dB
+          awake for 788 s from 01:16:19, up to 69 dB indoors
+            154 s for flight 4, the freighter to the coast due at 01:15:00
+            634 s for flight 5, the jet to the capital due at 01:15:00
 02:50:00  19 Loom Street
           loud for 45 s from 02:47:25, up to 73 dB
+          awake for 645 s from 02:47:25, up to 58 dB indoors
+            645 s for flight 7, the freighter to the capital due at 02:45:00
 03:45:00  2 Orchard Way
           no departure was loud there at about that time
+          no departure woke that home at about that time
 
 Loud events, over 32 km from west to east (# is ten or more)
 ....11111111................................1111111..............
@@ -52,3 +58,11 @@ Loud events, over 32 km from west to east (# is ten or more)
 ...........22222222.........111..................................
 ...........2222222...........11..................................
 ..........22222222...........11..................................
+
+Worst flights, on a night that woke 6020 residents
+Due       Wakings  Lost sleep  Flight
+02:45:00     5000       899 h  7, freighter to the capital
+05:28:00     4300       751 h  10, jet to the capital
+04:20:00     3600       647 h  9, freighter to the coast
+01:15:00     3600       155 h  4, freighter to the coast
+02:10:00      900       156 h  6, turboprop to the coast

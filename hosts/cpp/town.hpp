@@ -22,6 +22,12 @@ constexpr ListeningPoint bedroom(double east, double north) {
   return {.place = {east, north}, .height = 4, .background = 32};
 }
 
+// Everyone sleeps with a window ajar, and takes ten minutes to get back to sleep.
+constexpr Home home_at(const ListeningPoint &point, int64_t residents) {
+  return {.point = point, .residents = residents, .insulation = 15, .waking_level = 45,
+          .settling_time = 600, .bedtime = at(23, 0), .rising_time = at(6, 30)};
+}
+
 enum { runway_09, runway_27, runway_20 };
 enum { coast, capital, islands };
 enum { turboprop, jet, freighter };
@@ -69,26 +75,36 @@ inline Plan plan() {
 struct Neighborhood {
   std::string name;
   std::vector<ListeningPoint> points;
+  int64_t residents_per_point;
 };
 
 inline const std::vector<Neighborhood> neighborhoods = {
-    {"Old Town", {bedroom(-4200, 300), bedroom(-5500, -400), bedroom(-6500, 600)}},
-    {"Weavers Hill", {bedroom(-9500, 3500), bedroom(-8500, 4500)}},
-    {"Southgate", {bedroom(-1200, -3500), bedroom(-2500, -4200)}},
-    {"Marsh End", {bedroom(7500, -1800), bedroom(9000, -2500)}},
-    {"Northfield", {bedroom(-500, 4500), bedroom(1000, 5200)}},
+    {"Old Town", {bedroom(-4200, 300), bedroom(-5500, -400), bedroom(-6500, 600)}, 1200},
+    {"Weavers Hill", {bedroom(-9500, 3500), bedroom(-8500, 4500)}, 700},
+    {"Southgate", {bedroom(-1200, -3500), bedroom(-2500, -4200)}, 900},
+    {"Marsh End", {bedroom(7500, -1800), bedroom(9000, -2500)}, 60},
+    {"Northfield", {bedroom(-500, 4500), bedroom(1000, 5200)}, 800},
 };
+
+// Each point of a neighborhood stands for all who live around it.
+inline std::vector<Home> homes() {
+  std::vector<Home> all;
+  for (const auto &[name, points, residents] : neighborhoods) {
+    for (const ListeningPoint &point : points) all.push_back(home_at(point, residents));
+  }
+  return all;
+}
 
 struct Complaint {
   std::string address;
-  ListeningPoint home;
+  Home home;
   int64_t second;
 };
 
 inline const std::vector<Complaint> complaints = {
-    {"4 Bell Lane", bedroom(-5200, 200), at(1, 15)},
-    {"19 Loom Street", bedroom(-9000, 4000), at(2, 50)},
-    {"2 Orchard Way", bedroom(300, 4800), at(3, 45)},
+    {"4 Bell Lane", home_at(bedroom(-5200, 200), 2), at(1, 15)},
+    {"19 Loom Street", home_at(bedroom(-9000, 4000), 4), at(2, 50)},
+    {"2 Orchard Way", home_at(bedroom(300, 4800), 1), at(3, 45)},
 };
 
 }  // namespace town
