@@ -124,6 +124,14 @@ export fn checked_threshold(threshold: F64) -> Decibels fails BadInput {
 
 // Returns the home that has these numbers, or says what's wrong with them.
 export fn checked_home(given: HomeInput) -> Home fails BadInput {
+  claim never panics
+  claim terminates
+  claim if succeeds {
+    given.matches(result) and result.bedtime < result.rising_time
+  } else {
+    given.rising_time <= given.bedtime or every home: Home { not given.matches(home) }
+  }
+
   home = given.checked()
   check_rising("a home", home)
   home
@@ -131,6 +139,14 @@ export fn checked_home(given: HomeInput) -> Home fails BadInput {
 
 // Returns the homes for a survey of their sleep, or says why they can't make one.
 export fn checked_homes(given: [HomeInput]) -> List<Home> fails BadInput {
+  claim never panics
+  claim terminates
+  claim fails == (given.is_empty() or any home in given { checked_home(home) fails _ })
+  claim if succeeds {
+    result.size == given.size
+      and every at, home in result { given[at].matches(home) and home.bedtime < home.rising_time }
+  }
+
   if given.is_empty() {
     fail BadInput { message: "a list of homes needs at least one home" }
   }
@@ -316,6 +332,16 @@ spec fn FlightInput.matches(self, flight: Flight) -> Bool {
 
 spec fn WindInput.matches(self, wind: Wind) -> Bool {
   @since == wind.since and @direction == wind.direction and @speed == wind.speed
+}
+
+spec fn HomeInput.matches(self, home: Home) -> Bool {
+  @point.matches(home.point)
+    and @residents == home.residents
+    and @insulation == home.insulation
+    and @waking_level == home.waking_level
+    and @settling_time == home.settling_time
+    and @bedtime == home.bedtime
+    and @rising_time == home.rising_time
 }
 
 spec fn ListeningPointInput.matches(self, point: ListeningPoint) -> Bool {
