@@ -1,7 +1,7 @@
 // Where the night's aircraft flew, and what that sounds like from the ground.
 
 import ./climb { Position, track }
-import ./loudest { Loudest }
+import ./loudest { Loudest, Source }
 import ./plan { Plan }
 import ./sound { NoiseCurve, energy_of, is_noise_table, level_of }
 import ./tower { Departure }
@@ -181,7 +181,46 @@ pub data Overflights {
   loudest: Loudest,
 }
 
+// What reaches an ear from one flight on this path, or none if it isn't under way.
+spec fn FlightPath.source(self, left: Departure, ear: Position, now: Int) -> Source? {
+  position = try @track.get(now - left.second)
+  energy = @noise.energy_at(position.distance_to(ear))
+  Source { flight: left.flight, left_at: left.second, energy }
+}
+
+// True if no flight on this path outranks the one that was found.
+spec fn FlightPath.yields_to(
+  self,
+  found: Source?,
+  gone: [Departure],
+  ear: Position,
+  now: Int,
+) -> Bool {
+  every left in gone {
+    not (@source(left, ear, now) is some(source) and source.outranks(found))
+  }
+}
+
+// True if this is the sound of a flight that's under way, or is none.
+spec fn Sky.makes(self, found: Source?, ear: Position, now: Int) -> Bool {
+  found is none or any _, path in @paths {
+    any left in path.departures { identical(found, path.source(left, ear, now)) }
+  }
+}
+
 pub fn Sky.overflights(self, ear: Position) -> Overflights {
+  claim result.energies.size == @seconds and result.loudest.seconds() == @seconds
+  claim every now, total in result.energies {
+    identical(total, energy_from(@paths.values(), ear, now))
+  }
+
+  claim every now in 0..@seconds { @makes(result.loudest.at(now), ear, now) }
+  claim every now in 0..@seconds {
+    every _, path in @paths {
+      path.yields_to(result.loudest.at(now), path.departures, ear, now)
+    }
+  }
+
   var energies = List.filled(@seconds, 0.0), loudest = Loudest(@seconds)
   for _, path in @paths {
     flyover = path.flyover(ear)
