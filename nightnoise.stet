@@ -1,5 +1,6 @@
 // Flies a night's departures over a town, and reports what its neighborhoods hear.
 
+import ./src/climb { Position }
 import ./src/exposure { Exposure }
 import ./src/home { Home }
 import ./src/input  // C++ calls its exports before those below.
@@ -13,6 +14,7 @@ import ./src/units { Decibels }
 
 // A night that has been flown. It keeps nothing of its plan's memory, and never changes.
 pub type Night { timetable: Timetable, sky: Sky }
+  claim @sky.has_only(@timetable.departures)
 
 // Chooses each flight's runway and time, and climbs it along its route.
 export fn Night.fly(plan: Plan) -> Night fails BadPlan {
@@ -149,7 +151,40 @@ fn keep_louder(edit loudest: [F64], levels: [F64]) {
 export fn Night.sleep(self, home: Home) -> Sleep {
   require home.bedtime < home.rising_time
 
-  Sleep.of(home, @sky.overflights(home.ear()))
+  claim never panics
+  claim terminates
+
+  spec outdoors = @sky.overflights(Position.over(home.point.place, home.point.height))
+  spec indoors = home.indoor_levels(outdoors.energies)
+  spec charged = home.charged_flights(indoors, outdoors.loudest)
+  claim result.accounts_for(home.bedtime, indoors, charged)
+    and has_each_left(charged, @departures())
+  claim result.awake_seconds + result.asleep_seconds
+    == max(min(home.rising_time, @seconds()) - home.bedtime, 0)
+
+  // No flight is blamed that never left, or for waking a home before it did.
+  claim every woken in result.awakenings {
+    any left in @departures() {
+      left.flight == woken.charges[0].flight and left.second <= woken.start
+    }
+  }
+
+  claim every woken in result.awakenings {
+    every charge in woken.charges {
+      any left in @departures() { left.flight == charge.flight and left.second < woken.end }
+    }
+  }
+
+  heard = @sky.overflights(home.ear())
+  levels = home.indoor_levels(heard.energies)
+  Sleep.of(home.bedtime, levels, home.charged_flights(levels, heard.loudest))
+}
+
+// True if the flight that each second is charged to had left by then.
+spec fn has_each_left(charged: [Size?], departures: [Departure]) -> Bool {
+  every now, flight in charged {
+    flight is none or any left in departures { flight == left.flight and left.second <= now }
+  }
 }
 
 pub data SleepReport {

@@ -30,6 +30,15 @@ pub spec fn Sky.carries(self, plan: Plan, departures: [Departure]) -> Bool {
   @seconds == plan.seconds and are_paths_of(@paths, plan, departures)
 }
 
+// True if every aircraft in the sky is one of these flights, from the second that it left.
+pub spec fn Sky.has_only(self, departures: [Departure]) -> Bool {
+  every _, path in @paths {
+    every flown in path.departures {
+      any left in departures { left.flight == flown.flight and left.second == flown.second }
+    }
+  }
+}
+
 spec fn are_paths_of(
   paths: Map<(Size, Size), FlightPath>,
   plan: Plan,
@@ -72,7 +81,7 @@ pub fn Sky.new(plan: Plan, departures: [Departure]) -> Sky {
     left.flight < plan.flights.size and left.route < plan.routes.size and left.second < plan.seconds
   }
 
-  claim result.carries(plan, departures)
+  claim result.carries(plan, departures) and result.has_only(departures)
 
   var paths = Map<(Size, Size), FlightPath>()
   for done, departure in departures {
