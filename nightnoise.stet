@@ -14,7 +14,7 @@ import ./src/units { Decibels }
 
 // A night that has been flown. It keeps nothing of its plan's memory, and never changes.
 pub type Night { timetable: Timetable, sky: Sky }
-  claim @sky.has_only(@timetable.departures)
+  claim @sky.has_only(@timetable.departures) and toll.leave_once(@timetable.departures)
 
 // Chooses each flight's runway and time, and climbs it along its route.
 export fn Night.fly(plan: Plan) -> Night fails BadPlan {
@@ -32,6 +32,11 @@ export fn Night.fly(plan: Plan) -> Night fails BadPlan {
 
   plan.validate()
   timetable = tower.sequence(plan)
+  prove every left in timetable.departures {
+    timetable.departures.count(each => each.flight == left.flight) >= 1
+  }
+
+  prove toll.leave_once(timetable.departures)
   Night { sky: Sky(plan, timetable.departures), timetable }
 }
 
@@ -175,6 +180,8 @@ export fn Night.sleep(self, home: Home) -> Sleep {
     }
   }
 
+  claim toll.is_charged_in_full(result, @departures())
+
   heard = @sky.overflights(home.ear())
   levels = home.indoor_levels(heard.energies)
   Sleep.of(home.bedtime, levels, home.charged_flights(levels, heard.loudest))
@@ -200,6 +207,18 @@ pub data SleepReport {
 // Reports on each of these homes, and on what each flight cost all of them.
 export fn Night.survey_sleep(self, homes: [Home]) -> SleepReport {
   require not homes.is_empty(), homes.all(home => home.bedtime < home.rising_time)
+
+  claim never panics except [toll.add_to]
+  claim terminates
+  claim result.homes.size == homes.size
+  claim every at, home in homes { identical(result.homes[at], @sleep(home)) }
+  claim result.residents_woken
+    == toll.over_residents(homes, result.homes, sleep => Int(sleep.awakenings.size > 0))
+  claim toll.is_ranking(result.flights, @departures(), homes, result.homes)
+
+  // No lost sleep goes missing, and none is counted twice.
+  claim result.flights.sum(flight => flight.lost_sleep)
+    == toll.over_residents(homes, result.homes, sleep => sleep.awake_seconds)
 
   sleeps = homes.map(home => @sleep(home))
   SleepReport {
