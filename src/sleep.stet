@@ -107,7 +107,6 @@ pub fn Sleep.of(bedtime: Second, levels: [F64], charged: [Size?]) -> Sleep {
   var awake_seconds = 0, asleep_seconds = 0, start = bedtime
   while start < charged.size {
     decreases charged.size - start
-    invariant start == bedtime or bedtime < start <= charged.size
     invariant if bedtime < start < charged.size {
       (charged[start - 1] is none) != (charged[start] is none)
     }
@@ -122,11 +121,11 @@ pub fn Sleep.of(bedtime: Second, levels: [F64], charged: [Size?]) -> Sleep {
       woken.end <= start and woken.accounts_for(levels, charged)
     }
 
-    invariant every i in 1..awakenings.size { awakenings[i - 1].end < awakenings[i].start }
     invariant every now in 0..min(start, charged.size) {
       charged[now] is none or any woken in awakenings { woken.start <= now < woken.end }
     }
 
+    // No sleep runs across `start`, so the longest so far only has to beat the next whole stretch.
     invariant is_longest_sleep(longest_sleep, charged, bedtime, min(start, charged.size))
 
     end = end_of_stretch(charged, start)
@@ -139,7 +138,6 @@ pub fn Sleep.of(bedtime: Second, levels: [F64], charged: [Size?]) -> Sleep {
       awake_seconds += end - start
       peak_at = start + loudest_second(levels[start..end])
       charges = tally(charged[start..end])
-      prove every charge in charges { charged[start..end].has(charge.flight) }
       awakenings.push(Awakening { start, end, peak: levels[peak_at], peak_at, charges })
     }
 

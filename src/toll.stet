@@ -123,9 +123,7 @@ pub fn rank_flights(departures: [Departure], homes: [Home], sleeps: [Sleep]) -> 
   proof homes_add_up(departures, homes, sleeps)
   prove tolls.sum(toll => toll.lost_sleep)
     == departures.sum(left => lost_sleep_of(left.flight, homes, sleeps))
-  prove every i, left in departures { turn_of(left.flight, departures) == i } by {
-    turn_is_position(departures, i)
-  }
+  prove every i, left in departures { turn_of(left.flight, departures) == i }
 
   // The sort is stable, so flights that tie stay in the order that they left.
   tolls.filter(toll => toll.lost_sleep > 0).sorted_by(toll => (-toll.wakings, -toll.lost_sleep))

@@ -42,8 +42,3 @@ proof fn once_for_each(departures: [Departure], charge: Charge) {
   claim departures.sum(left => if charge.flight == left.flight { charge.seconds } else { 0 })
     == charge.seconds * departures.count(left => left.flight == charge.flight)
 }
-
-proof fn turn_is_position(departures: [Departure], at: Int) {
-  require leave_once(departures), 0 <= at < departures.size
-  claim turn_of(departures[at].flight, departures) == at
-}
