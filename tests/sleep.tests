@@ -133,6 +133,10 @@ test "of two sleeps that are equally long, the earlier is reported" {
   expect sleep.asleep_seconds == 2 * 675 and longest_sleep(sleep) == (0, 674)
 }
 
+test "of two levels that are equally high, the earlier is reported" {
+  expect peaks(Night.fly(jets_at([600, 1233])).sleep(couple)) == [(59.49, 691)]
+}
+
 test "a flight that's drowned out and then heard again is listed once" {
   var plan = jets_at([600, 600])
   plan.aircraft.push(Aircraft {
