@@ -1,6 +1,6 @@
 # nightnoise
 
-A library for C++ that flies a night's departures over a town, and reports how often each neighborhood is disturbed. You supply runways, routes, aircraft noise tables, a schedule and the wind. It chooses runways, spaces the departures, climbs each aircraft along its route and adds up the sound at your listening points. You get peaks, averages, loud events and the quiet periods between them.
+A library for C++ that flies a night's departures over a town, and reports how often each neighborhood is disturbed. You supply runways, routes, aircraft noise tables, a schedule and the wind. It chooses runways, spaces the departures, climbs each aircraft along its route and adds up the sound at your listening points. You get peaks, averages, loud events and the quiet periods between them, and you can ask how often homes are woken and by which flights.
 
 It's a simple model for comparing one night's plan with another, and not a certified noise calculation. NOTES.md has its assumptions.
 
@@ -14,7 +14,7 @@ make
 dist/office
 ```
 
-`dist/office` is an airport office's morning report on an invented town. It lists the departures, looks up complaints, draws a map of loud events, and prints this:
+`dist/office` is an airport office's morning report on an invented town. It lists the departures, looks up complaints with their awakenings and flights, draws a map of loud events and ends with the town's five worst flights. It also prints this:
 
 ```text
 Neighborhood  Events   Loud   Peak  Worst average  Longest quiet
@@ -78,6 +78,8 @@ dist/example
 | `levels(point)` | The level at each second |
 | `listen(point, threshold)` | A point's average, peak, count of events, loud and quiet seconds, longest quiet period, and every loud and quiet spell |
 | `survey(points, threshold)` | That for each point, and all but the average for the neighborhood, which is quiet only while all its points are |
+| `sleep(home)` | A home's seconds awake and asleep, its longest sleep, and each awakening with its peak and its flights |
+| `survey_sleep(homes)` | That for each home, how many residents were woken, and the flights that are to blame, from the worst down |
 
 A second is loud if its level is at or above the threshold. A bad plan, or a number that's out of range, throws `nightnoise::Error`. Its message says where the number is, with positions counted from 0, as in `wind report 1: direction is 370, but its range is 0 to 360`. dist/c/nightnoise.h describes each field and its range, in the struct whose name doesn't end in `Input`. A night may last up to 24 hours, and threads may share one. A point takes about 0.5 ms in the sample town, and 8 ms for a full day of heavy traffic.
 
@@ -87,11 +89,47 @@ A route goes down the whole runway, and then through its waypoints. Those at its
 
 An aircraft that passes its last waypoint before it has covered 30 km over the ground, counted from the start of its roll, flies straight on until it has. It keeps its speed, its rate of climb and the direction of the last leg that has any length, which may be the runway. A route of 30 km or more ends at its last waypoint, so draw it past any home that's farther out. Time and memory grow with a route's length. With 1,200 flights on routes of 1,000 km, a point takes nearly a second.
 
+## Ask who is woken
+
+**Use this to compare plans. It doesn't forecast real sleep.** A home here always wakes at one level and settles after one fixed time, and nothing but aircraft ever wakes it. Real people differ from each other, and from one hour to the next.
+
+Add this to the end of the example's `main`:
+
+```cpp
+  const nightnoise::Home home = {
+      .point = {.place = {6000, 0}, .height = 4, .background = 32},
+      .residents = 2,
+      .insulation = 15,      // Taken off the aircraft's level.
+      .waking_level = 45,    // Indoors.
+      .settling_time = 600,  // How long they stay awake after a second that disturbs.
+      .bedtime = 0,
+      .rising_time = 7 * 3600,
+  };
+  for (const nightnoise::Awakening &woken : night.sleep(home).awakenings) {
+    std::cout << "awake for " << woken.end - woken.start << " s from second " << woken.start
+              << ", woken by flight " << woken.charges[0].flight << "\n";
+  }
+
+  nightnoise::Home west_home = home;
+  west_home.point = west_end[0];
+  west_home.residents = 5;
+  for (const nightnoise::Toll &toll : night.survey_sleep({home, west_home}).flights) {
+    std::cout << "flight " << toll.flight << ": " << toll.wakings << " wakings, "
+              << toll.lost_sleep << " s of lost sleep\n";
+  }
+```
+
+A second in bed disturbs if the aircraft together, less the insulation, are at or above the waking level. The background plays no part. The home is awake for that second and the settling time after it, and one unbroken stretch awake is one awakening. As with a spell, its `end` is the first second that's not in it.
+
+A second that disturbs is charged to the loudest flight, and so is the settling that follows. Flights are named by their position in the plan. A flight's `wakings` are residents times the awakenings that it began, and its `lost_sleep` is residents times the seconds that it's charged with. These share out the blame, and aren't what moving the flight would save, since the next one may then wake the same homes. To find that out, fly the changed plan.
+
+A home takes about as long as a point does in a survey. It takes three to five times as long if a day has fifty to several hundred aircraft in the air at once, all of one type on one route.
+
 ## What's proved
 
 Of the input:
 
-- A number is refused exactly when it's out of its range, and a neighborhood when it has such a number or no points. All else is passed on with the numbers that were given. The words of a refusal are only tested.
+- A number is refused exactly when it's out of its range, and a neighborhood when it has such a number or no points. A home is refused exactly when it has such a number or doesn't rise later than its bedtime, and a list when it has such a home or none. All else is passed on with the numbers that were given. The words of a refusal are only tested.
 
 Of the departures:
 
@@ -110,17 +148,29 @@ Of the sound:
 - Given a point's levels, each unbroken loud spell is exactly one event, loud and quiet seconds add up to the whole night, the peak is the highest level, and no quiet stretch is longer than the one that's reported. Of equal peaks or quiet periods, the earliest is reported.
 - A neighborhood is loud exactly when one of its points is, and its events, seconds and longest quiet period follow the same rules. Its peak is the highest level at any of its points, at the first second that one reached it.
 
-Given enough memory, the checks of the input always finish without a panic, and so do flying a plan, `levels`, `listen` and `survey` with input that passed them. The proofs trust Stet's standard library, including its cosines, powers and logarithms.
+Of sleep:
+
+- At each second, a home hears the energy of every aircraft that's under way. The flight that's taken as the loudest is one of those, and no other is louder, or as loud and left earlier. Turning the energy into an indoor level is only tested.
+- Given its indoor levels, a home is awake at just the seconds in bed that disturb, or that come at most the settling time after one that did. Its seconds awake and asleep add up to its time in bed.
+- Each unbroken stretch awake is exactly one awakening, with its highest level, and they're listed in order. No sleep is longer than the one that's reported. Of equal levels or sleeps, the earliest is reported.
+- Every second awake is charged to exactly one flight, which had left by then: the loudest if the second disturbs, and otherwise that of the second before. An awakening lists each of its flights once, with its seconds, in the order first charged.
+- In a list, each home gets the answer that it would alone, and the residents of each home that woke are counted once. Just the flights that are charged with anything are listed, each once, with the right totals and in the right order. Their lost sleep adds up to the residents' time awake.
+
+Given enough memory, the checks of the input always finish without a panic, and so do flying a plan, `levels`, `listen`, `survey` and `sleep` with input that passed them. So does `survey_sleep`, unless a total doesn't fit in 64 bits. The proofs trust Stet's standard library, including its cosines, powers and logarithms.
 
 ## What's only tested
 
 - One aircraft's sound: its roll, climb and turns, which waypoints are on its runway, the direction that it flies on in, its distance from a point, and reading its noise table. These are compared with worked examples, and at random airports with a separate model, to within 1e-9 dB. One flight is followed for a whole day.
 - The formula for an average, in the same way. It's proved to be given that point's levels.
-- That rounding stays small, and that no level is NaN or below the background. The proofs would count a NaN as quiet.
+- The formula for an indoor level, in the same way, as part of comparing homes and their flights with a slow model. A sound that's just at the waking level is tried for every whole number of decibels.
+- That rounding stays small, and that no level is NaN, or outdoors is below the background. The proofs would count a NaN as quiet.
 - Which fault a refusal names. Every number that has a range is tried from C++ at each end of it and beyond, for its name, its positions and its range.
 - The order of the grounded flights.
+- That a list of homes takes under three times as long as surveying them, on a full day of heavy traffic.
 - Everything in hosts/cpp/, which has the C++ header, the office and their tests, and that threads can share a night.
 
 ## What's checked at run time
 
-Each number's range is checked as it comes in, and so is that a neighborhood has at least one point. A program that calls the C functions without nightnoise.hpp has to call the `checked` ones first, or it's stopped with a message that only names a type or a rule.
+Each number's range is checked as it comes in, and so is that a neighborhood has at least one point, that a list has at least one home, and that a home rises later than its bedtime. A program that calls the C functions without nightnoise.hpp has to call the `checked` ones first, or it's stopped with a message that only names a type or a rule.
+
+A total over a list of homes throws if it doesn't fit in 64 bits, which takes more than a hundred million homes.

@@ -1,4 +1,4 @@
-// Flies a night's departures over a town, and reports what its neighborhoods hear.
+// Flies a night's departures over a town, and reports what its neighborhoods hear and who is woken.
 
 import ./src/climb { Position }
 import ./src/exposure { Exposure }
