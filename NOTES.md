@@ -4,7 +4,7 @@
 None.
 
 ## Rules that must always hold
-1. No aircraft takes off with more tailwind than the limit, whichever runway is preferred.
+1. No aircraft takes off with more tailwind than the limit, whichever runway is preferred or on shift.
 2. No flight leaves early, twice, or too close behind another, and none goes missing from the report.
 3. Aircraft that are heard together add up as sound energy: two equal ones are 3 dB louder than one.
 4. One unbroken loud spell counts as exactly one event, however many aircraft made it.
@@ -19,18 +19,24 @@ None.
 13. A refusal for a number out of range names a number that really is out of range.
 14. A home's seconds awake and asleep add up to its time in bed, and one unbroken stretch awake is exactly one awakening.
 15. Every second awake is charged to exactly one flight, which had left by then. So the flights' lost sleep adds up to the residents' time awake.
+16. A plan with no shifts gets just the answers that it did before there were rotas.
+17. Cutting a shift into two that touch, with the same runway, changes no answer.
 
 ## Other rules
 - A tailwind exactly at the limit is allowed.
 - The tailwind is judged by the wind at the second when the roll begins, and a takeoff is never abandoned.
 - A crosswind never stops a takeoff, however strong it is.
+- A shift runs from its start up to, but not including, its end, and may lie partly or wholly after the night. A flight whose roll begins in it takes its runway, whatever the ranks say.
+- A flight can't use a shift's runway if that has too much tailwind, is too short or has no route to its destination. It then chooses among the others by rank, and doesn't wait for the wind to drop.
 - Between allowed runways of the same rank, a flight takes the one that points most nearly into the wind, and then the one whose route is listed first. A wind of 0 knots has no direction, so then only the order of the routes counts.
 - All departures are spaced as one stream, so two runways are never used at once.
 - A flight waits out `runway_change_spacing` for its best runway, even if the one in use is still allowed. That holds up the queue, and near morning it can ground the flight.
+- A flight's best runway is judged afresh at each second. So one that's waiting when a shift starts waits out the change to that runway too, and if the shift ends first, it leaves as soon as the runway that's then best is clear. A short shift can delay a flight and never be used.
 - Flights go in scheduled order, and ties in the plan's order. A flight is only overtaken while the wind leaves it no runway.
 - A flight that's scheduled after the night's end is listed as grounded. One that no route could serve in any wind makes the plan invalid.
 - A number that's out of range, or NaN, is refused with its field's name, the position of each item that it's in, its value and its range. Of several faults, any one may be named.
-- A route's `runway` and a flight's `aircraft` have the range 0 to 2^56. One that's in that range but past the end of the plan's list is refused as not being in the plan.
+- Shifts are listed in order of time, and may touch or leave gaps. One is refused, with its position, if it doesn't end later than it starts, starts before the one before it ends, or has a runway that isn't in the plan. That goes for shifts after the night's end too. A shift's runway needn't have any route.
+- A route's or a shift's `runway` and a flight's `aircraft` have the range 0 to 2^56. One that's in that range but past the end of the plan's list is refused as not being in the plan.
 - Grounded flights are listed in scheduled order.
 - The sky is empty when the night begins, and sound after its end isn't counted.
 - The wind only chooses runways. It doesn't bend a track, change a climb or carry sound.
