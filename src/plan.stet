@@ -1,6 +1,7 @@
 // All that the airport office supplies about one night. Its parts refer to each other by their
 // positions in the plan's lists, counted from 0.
 
+import ./rota { Shift, is_rota }
 import ./sound { NoiseRow, goes_outward, is_noise_table }
 import ./units { Bearing, Knots, Meters, MetersPerSecond, Period, Point, Second }
 import ./wind { Wind, is_timeline }
@@ -11,7 +12,7 @@ pub data Runway {
   start: Point,
   heading: Bearing,
   length: Meters,
-  // The runway with the lowest rank is preferred.
+  // The runway with the lowest rank is preferred, after any that's on shift.
   rank: Int,
 }
 
@@ -54,6 +55,8 @@ pub data Plan {
   flights: List<Flight>,
   // In order of time, with the first at second 0.
   winds: List<Wind>,
+  // In order of time. Shifts may touch or leave gaps, but not overlap.
+  rota: List<Shift> = [],
 }
 
 // True if the route goes where the flight is going, from a runway that's long enough for it.
@@ -70,8 +73,8 @@ pub fn Plan.serves(self, route: Route, flight: Flight) -> Bool {
     and @aircraft[flight.aircraft].roll <= @runways[route.runway].length
 }
 
-// Why a plan can't be flown. A number is the position of the wind report, the aircraft, the route
-// or the flight that's at fault.
+// Why a plan can't be flown. A number is the position of the wind report, the aircraft, the route,
+// the flight or the shift that's at fault.
 pub type BadPlan =
   | no_wind_at_start
   | wind_out_of_order(Size)
@@ -81,6 +84,9 @@ pub type BadPlan =
   | duplicate_route(Size)
   | unknown_aircraft(Size)
   | no_route(Size)
+  | empty_shift(Size)
+  | shift_out_of_order(Size)
+  | unknown_shift_runway(Size)
 
 BadPlan is Shown {
   fn text(self) -> Text {
@@ -93,6 +99,9 @@ BadPlan is Shown {
       :duplicate_route(at) => "route {at} has the same runway and destination as an earlier one"
       :unknown_aircraft(at) => "flight {at} has an aircraft that isn't in the plan"
       :no_route(at) => "flight {at} has no route to its destination from a long enough runway"
+      :empty_shift(at) => "shift {at} has to end later than it starts"
+      :shift_out_of_order(at) => "shift {at} starts before the one before it ends"
+      :unknown_shift_runway(at) => "shift {at} has a runway that isn't in the plan"
     }
   }
 }
@@ -103,6 +112,8 @@ export fn BadPlan.message(self) -> Text { @text() }
 // True if the plan has none of the faults that BadPlan names.
 pub spec fn Plan.is_flyable(self) -> Bool {
   is_timeline(@winds)
+    and is_rota(@rota)
+    and (every shift in @rota { shift.runway < @runways.size })
     and (every aircraft in @aircraft { goes_outward(aircraft.noise) })
     and (every route in @routes { route.runway < @runways.size and route.waypoints.size > 0 })
     and (every j in 0..@routes.size {
@@ -122,6 +133,7 @@ pub fn Plan.validate(self) fails BadPlan {
   claim succeeds == @is_flyable()
 
   validate_winds(@winds)
+  validate_rota(@rota, @runways.size)
   for at, aircraft in @aircraft {
     if not is_noise_table(aircraft.noise) { fail :bad_noise_table(at) }
   }
@@ -155,5 +167,15 @@ fn validate_winds(winds: [Wind]) fails BadPlan {
   if winds.is_empty() or winds[0].since != 0 { fail :no_wind_at_start }
   for at in 1..winds.size {
     if winds[at].since <= winds[at - 1].since { fail :wind_out_of_order(at) }
+  }
+}
+
+fn validate_rota(shifts: [Shift], runway_count: Size) fails BadPlan {
+  claim succeeds == (is_rota(shifts) and every shift in shifts { shift.runway < runway_count })
+
+  for at, shift in shifts {
+    if shift.end <= shift.start { fail :empty_shift(at) }
+    if at > 0 and shift.start < shifts[at - 1].end { fail :shift_out_of_order(at) }
+    if shift.runway >= runway_count { fail :unknown_shift_runway(at) }
   }
 }

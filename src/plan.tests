@@ -1,4 +1,4 @@
-import ./samples { calm_plan, eastward, flight_at, heavy, island, wind_from }
+import ./samples { calm_plan, eastward, flight_at, heavy, island, shift_of, westward, wind_from }
 
 test "a sound plan is accepted, with flights or without" {
   calm_plan([]).validate()
@@ -40,4 +40,27 @@ test "a flight that couldn't leave in any wind is refused" {
   var night = calm_plan([flight_at(0, heavy), flight_at(0, heavy, island)])
   night.runways[eastward].length = 1999.0
   expect night.validate() fails :no_route(1)
+}
+
+fn with_second_shift(shift: Shift) -> Plan {
+  Plan { ..calm_plan([]), rota: [shift_of(1000, 2000, westward), shift] }
+}
+
+test "shifts may touch or leave a gap, and may go past the night's end" {
+  with_second_shift(shift_of(each(2000, 2001, 86_399), 86_400, each(eastward, westward))).validate()
+}
+
+test "a shift has to end later than it starts" {
+  expect with_second_shift(shift_of(2500, each(2500, 2499), eastward))
+    .validate() fails :empty_shift(1)
+}
+
+test "a shift can't start before the one before it ends" {
+  shift = each(shift_of(1999, 3000, eastward), shift_of(0, 500, eastward))
+  expect with_second_shift(shift).validate() fails :shift_out_of_order(1)
+}
+
+test "a shift's runway has to be in the plan, even after the night's end" {
+  shift = each(shift_of(2000, 3000, 2), shift_of(4000, 5000, 2))
+  expect with_second_shift(shift).validate() fails :unknown_shift_runway(1)
 }

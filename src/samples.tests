@@ -3,9 +3,10 @@
 import random
 import ./home { Home }
 import ./plan { Aircraft, Flight, Plan, Route, Runway }
+import ./rota { Shift }
 import ./sky { ListeningPoint }
 import ./sound { NoiseRow }
-import ./units { Bearing, Coordinate, Knots, Point, Second }
+import ./units { Bearing, Coordinate, Knots, Point, Second, UpToADay }
 import ./wind { Wind }
 
 // Runways. They share one strip, and eastward is preferred.
@@ -28,6 +29,10 @@ pub fn flight_at(scheduled: Second, aircraft: Size = jet, destination: Int = cit
 
 pub fn wind_from(direction: Bearing, speed: Knots, since: Second = 0) -> Wind {
   Wind { since, direction, speed }
+}
+
+pub fn shift_of(start: UpToADay, end: UpToADay, runway: Size) -> Shift {
+  Shift { start, end, runway }
 }
 
 // A calm hour, with a tailwind limit of 5 knots.
