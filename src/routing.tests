@@ -1,7 +1,7 @@
 import ./samples { calm_plan, eastward, flight_at, heavy, island, westward, wind_from }
 
-fn runway_for(plan: Plan, flight: Flight, wind: Wind) -> Int? {
-  plan.routes[try choose(plan, flight, wind)].runway
+fn runway_for(plan: Plan, flight: Flight, wind: Wind, on_shift: Size? = none) -> Int? {
+  plan.routes[try choose(plan, flight, wind, on_shift)].runway
 }
 
 test "the preferred runway is used right up to the tailwind limit, and no further" {
@@ -59,4 +59,10 @@ test "in a calm, no runway points into the wind, so a flight takes the first rou
 
   // The lightest breeze does have a direction.
   expect runway_for(night, flight_at(0), wind_from(90, 0.01)) == eastward
+}
+
+test "the runway on shift is used right up to the tailwind limit, and no further" {
+  expect runway_for(calm_plan([]), flight_at(0), wind_from(90, 5.0), on_shift: westward) == westward
+  expect runway_for(calm_plan([]), flight_at(0), wind_from(90, 5.001), on_shift: westward)
+    == eastward
 }

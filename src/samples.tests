@@ -82,8 +82,8 @@ pub const couple = Home {
   rising_time: 3600,
 }
 
-// Five minutes at an airport where nothing is round or straight, runways often tie, and the wind
-// sometimes drops altogether.
+// Five minutes at an airport where nothing is round or straight, runways often tie or take turns,
+// and the wind sometimes drops altogether.
 pub fn random_plan(seed: u32) -> Plan {
   var rng = random.new(seed)
   var night = Plan {
@@ -120,7 +120,25 @@ pub fn random_plan(seed: u32) -> Plan {
     since += 1 + rng.below(100)
   }
 
+  night.rota = random_rota(edit rng, night)
   night
+}
+
+// Up to seven shifts, which touch or leave gaps, and may go past the night's end. Many start or end
+// within a second of when flights are due.
+pub fn random_rota(edit rng: random.Rng, night: Plan) -> List<Shift> {
+  var shifts = List<Shift>(), end = 0
+  for _ in 0..rng.below(8) {
+    start = if rng.below(2) == 0 { end } else { some_time_after(edit rng, end, night) }
+    end = some_time_after(edit rng, start, night)
+    shifts.push(shift_of(start, end, rng.below(night.runways.size)))
+  }
+
+  shifts
+}
+
+fn some_time_after(edit rng: random.Rng, second: Int, night: Plan) -> Int {
+  max(second + 1, (second + rng.below(night.seconds / 4)).round_up(20) + rng.below(3) - 1)
 }
 
 pub fn random_point(edit rng: random.Rng) -> Point {

@@ -5,6 +5,7 @@
 // enough ahead. So a flight is only overtaken while the wind holds it.
 
 import ./plan { Plan }
+import ./rota { runway_on_shift, turn_at }
 import ./routing
 import ./units { Second }
 import ./wind { Wind, is_in_force, is_timeline, report_at }
@@ -30,15 +31,16 @@ pub data Timetable {
 }
 
 // True if the flight left during the night, no earlier than scheduled, by the best route for the
-// wind at that second.
+// wind and the rota at that second.
 pub spec fn is_cleared(plan: Plan, departure: Departure) -> Bool {
   flight = plan.flights.get(departure.flight) else return false
   route = plan.routes.get(departure.route) else return false
+  on_shift = runway_on_shift(plan.rota, departure.second)
   flight.scheduled <= departure.second < plan.seconds
     and departure.runway == route.runway
     and every at, wind in plan.winds {
       if is_in_force(plan.winds, at, departure.second) {
-        routing.is_best(plan, departure.route, flight, wind)
+        routing.is_best(plan, departure.route, flight, wind, on_shift)
       }
     }
 }
@@ -149,18 +151,20 @@ pub fn sequence(plan: Plan) -> Timetable {
     invariant none_may_follow_before(plan, departures, now)
 
     report = report_at(plan.winds, now)
+    (on_shift, turn_ends) = turn_at(plan.rota, now)
 
     // Until the wind changes, the same flight stays next, so the seconds before it can go are
     // skipped.
     wind_changes = plan.winds.get(report + 1)?.since else plan.seconds
-    (place, departure) = next_to_go(plan, queue, plan.winds[report], now) else {
+    (place, departure) = next_to_go(plan, queue, plan.winds[report], on_shift, now) else {
       proof all_wait(plan, departures, queue, report, now, wind_changes)
       now = wind_changes
       continue
     }
 
-    earliest =
-      max(plan.flights[departure.flight].scheduled, clear_at(plan, departures, departure.runway))
+    // When a shift starts or ends, the flight may get another runway, which may be clear sooner.
+    clear = clear_at(plan, departures, departure.runway)
+    earliest = max(plan.flights[departure.flight].scheduled, min(clear, turn_ends else clear))
     if now < earliest {
       now = min(earliest, wind_changes)
       proof next_waits(plan, departures, queue, report, place, departure, now)
@@ -188,7 +192,13 @@ fn scheduled_order(plan: Plan) -> List<Size> {
 
 // Returns the place of the first flight in the queue that this wind allows a runway, and how it
 // would depart if it went now.
-fn next_to_go(plan: Plan, queue: [Size], wind: Wind, now: Second) -> (Size, Departure)? {
+fn next_to_go(
+  plan: Plan,
+  queue: [Size],
+  wind: Wind,
+  on_shift: Size?,
+  now: Second,
+) -> (Size, Departure)? {
   proved require plan.is_flyable(), every flight in queue { flight < plan.flights.size }
   claim never panics
   claim if result is some((place, departure)) {
@@ -196,7 +206,7 @@ fn next_to_go(plan: Plan, queue: [Size], wind: Wind, now: Second) -> (Size, Depa
       and are_held(plan, queue[..place], wind)
       and departure.second == now
       and plan.flights.get(departure.flight) is some(flight)
-      and routing.is_best(plan, departure.route, flight, wind)
+      and routing.is_best(plan, departure.route, flight, wind, on_shift)
       and departure.runway == plan.routes[departure.route].runway
       and plan.runways.get(departure.runway) is some(runway)
       and departure.tailwind == wind.tailwind(runway.heading)
@@ -206,7 +216,7 @@ fn next_to_go(plan: Plan, queue: [Size], wind: Wind, now: Second) -> (Size, Depa
   claim if result is none { are_held(plan, queue, wind) }
 
   for place, flight in queue {
-    route = routing.choose(plan, plan.flights[flight], wind) else continue
+    route = routing.choose(plan, plan.flights[flight], wind, on_shift) else continue
     runway = plan.routes[route].runway
     tailwind = wind.tailwind(plan.runways[runway].heading)
     return (place, Departure { flight, runway, route, second: now, tailwind })
@@ -245,7 +255,8 @@ pub proof fn only_wind_strands(plan: Plan, departures: [Departure], flight: Size
     only_wind_strands(plan, departures, index, now)
   }
 
-  if routing.choose(plan, plan.flights[flight], wind) is some(route) {
+  spec on_shift = runway_on_shift(plan.rota, now)
+  if routing.choose(plan, plan.flights[flight], wind, on_shift) is some(route) {
     spec runway = plan.routes[route].runway
     prove may_follow(plan, departures, Departure {
       flight,

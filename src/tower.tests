@@ -1,7 +1,8 @@
 import random
 import ./plan { Flight, Route, Runway }
 import ./samples {
-  calm_plan, city, eastward, flight_at, heavy, island, jet, point, random_plan, westward, wind_from,
+  calm_plan, city, eastward, flight_at, heavy, island, jet, point, random_plan, random_rota,
+  shift_of, westward, wind_from,
 }
 
 // Each departure's flight, second and runway.
@@ -55,12 +56,32 @@ test "a flight waits for the preferred runway, even if that grounds it" {
   expect sequence(night).grounded == [1]
 }
 
+test "a flight stops waiting for a shift's runway when the shift ends" {
+  var night = calm_plan([flight_at(0), flight_at(0)])
+  night.rota = [shift_of(10, 80, westward)]
+  expect board(night) == [(0, 0, eastward), (1, 80, eastward)]
+  night.rota = [shift_of(10, 50, westward)]
+  expect board(night) == [(0, 0, eastward), (1, 60, eastward)]
+}
+
+test "a flight stops waiting for the preferred runway when the one in use comes on shift again" {
+  var night = calm_plan([flight_at(0), flight_at(0)])
+  night.rota = [shift_of(0, 10, westward), shift_of(80, 200, westward)]
+  expect board(night) == [(0, 0, westward), (1, 80, westward)]
+}
+
+test "a flight waits for a shift's runway, even if that grounds it" {
+  var night = calm_plan([flight_at(3500), flight_at(3500)])
+  night.rota = [shift_of(3560, 4000, westward)]
+  expect sequence(night).grounded == [1]
+}
+
 // A plain tower, which looks at every flight and every route at every second.
 fn model_board(plan: Plan) -> List<(Int, Int, Int)> {
   var left = List<(Int, Int, Int)>()
   for now in 0..plan.seconds {
     wind = plan.winds.last_where(report => report.since <= now) else panic("no wind")
-    var options = List<(Int, Int, Int, Int, Int)>()
+    var options = List<(Int, Int, Bool, Int, Int, Int)>()
     for index, flight in plan.flights {
       if flight.scheduled > now or left.any(gone => gone.0 == index) { continue }
       for listed, route in plan.routes {
@@ -73,12 +94,14 @@ fn model_board(plan: Plan) -> List<(Int, Int, Int)> {
             and tailwind <= plan.tailwind_limit + 1e-9 {
           share = if wind.speed > 0.0 { tailwind / wind.speed } else { 0.0 }
           millionths = (1e6 * share).round().to_int() else panic("it's a cosine")
-          options.push((flight.scheduled, index, runway.rank, millionths, listed))
+          is_on_shift =
+            plan.rota.any(shift => shift.start <= now < shift.end and shift.runway == route.runway)
+          options.push((flight.scheduled, index, not is_on_shift, runway.rank, millionths, listed))
         }
       }
     }
 
-    (_, flight, _, _, route) = options.min() else continue
+    (_, flight, _, _, _, route) = options.min() else continue
     runway = plan.routes[route].runway
     is_clear = left.all(((leader, second, used)) => {
       now - second >= plan.aircraft[plan.flights[leader].aircraft].spacing
@@ -114,9 +137,15 @@ fn gusty_plan(seed: u32) -> Plan {
     since += 20 * (1 + rng.below(10)) - rng.below(2)
   }
 
+  night.rota = random_rota(edit rng, night)
   night
 }
 
 test "the tower agrees with one that tries every second" (seed: u32) {
-  for night in [gusty_plan(seed), random_plan(seed)] { expect board(night) == model_board(night) }
+  for night in [gusty_plan(seed), random_plan(seed)] {
+    expect board(night) == model_board(night)
+
+    by_rank = Plan { ..night, rota: [] }
+    expect board(by_rank) == model_board(by_rank)
+  }
 }

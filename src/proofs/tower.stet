@@ -27,7 +27,7 @@ spec fn heads_queue(plan: Plan, queue: [Size], place: Int, next: Departure, wind
     and queue[place] == next.flight
     and are_held(plan, queue[..place], wind)
     and plan.flights.get(next.flight) is some(flight)
-    and routing.is_best(plan, next.route, flight, wind)
+    and routing.is_best(plan, next.route, flight, wind, runway_on_shift(plan.rota, next.second))
     and next.runway == plan.routes[next.route].runway
 }
 
@@ -49,7 +49,7 @@ proof fn all_wait(plan: Plan, gone: [Departure], queue: [Size], report: Int, now
   }
 }
 
-// In one wind, only one flight may go next, and only by one route.
+// In one wind, only one flight may go next, and within one turn of the rota, only by one route.
 proof fn only_next_may_go(
   plan: Plan,
   gone: [Departure],
@@ -62,8 +62,13 @@ proof fn only_next_may_go(
   require lists_each_once(plan, gone, queue), is_in_order(plan, queue)
   require heads_queue(plan, queue, place, next, wind)
   require other.flight < plan.flights.size, is_next(plan, gone, other.flight, wind)
-  require routing.is_best(plan, other.route, plan.flights[other.flight], wind)
-  claim other.flight == next.flight and other.route == next.route
+
+  spec on_shift = runway_on_shift(plan.rota, other.second)
+
+  require routing.is_best(plan, other.route, plan.flights[other.flight], wind, on_shift)
+
+  claim other.flight == next.flight
+  claim if on_shift == runway_on_shift(plan.rota, next.second) { other.route == next.route }
 
   waits_in_queue(plan, gone, queue, other.flight)
   waits_in_queue(plan, gone, queue, next.flight)
