@@ -5,6 +5,7 @@
 
 import ./home { Home }
 import ./plan { Aircraft, Flight, Plan, Route, Runway }
+import ./rota { Shift }
 import ./sky { ListeningPoint }
 import ./sound { NoiseRow }
 import ./units {
@@ -31,6 +32,7 @@ pub data AircraftInput {
 
 pub data FlightInput { scheduled: Int, aircraft: Int, destination: Int }
 pub data WindInput { since: Int, direction: Int, speed: F64 }
+pub data ShiftInput { start: Int, end: Int, runway: Int }
 
 pub data PlanInput {
   seconds: Int,
@@ -41,6 +43,7 @@ pub data PlanInput {
   aircraft: List<AircraftInput>,
   flights: List<FlightInput>,
   winds: List<WindInput>,
+  rota: List<ShiftInput> = [],
 }
 
 pub data ListeningPointInput { place: PointInput, height: F64, background: F64 }
@@ -74,6 +77,7 @@ export fn PlanInput.checked(self) -> Plan fails BadInput {
     aircraft: check_each("aircraft", @aircraft, aircraft => aircraft.checked()),
     flights: check_each("flight", @flights, flight => flight.checked()),
     winds: check_each("wind report", @winds, wind => wind.checked()),
+    rota: check_each("shift", @rota, shift => shift.checked()),
   }
 }
 
@@ -229,6 +233,14 @@ fn WindInput.checked(self) -> Wind {
   }
 }
 
+fn ShiftInput.checked(self) -> Shift {
+  Shift {
+    start: up_to_a_day("start", @start),
+    end: up_to_a_day("end", @end),
+    runway: position("runway", @runway),
+  }
+}
+
 // Checks a list's items in order, and adds the position of one that fails to its message.
 fn check_each<Input, Item>(
   noun: Str,
@@ -293,6 +305,8 @@ spec fn PlanInput.matches(self, plan: Plan) -> Bool {
     and (every at, flight in @flights { flight.matches(plan.flights[at]) })
     and @winds.size == plan.winds.size
     and (every at, wind in @winds { wind.matches(plan.winds[at]) })
+    and @rota.size == plan.rota.size
+    and (every at, shift in @rota { shift.matches(plan.rota[at]) })
 }
 
 spec fn RunwayInput.matches(self, runway: Runway) -> Bool {
@@ -332,6 +346,10 @@ spec fn FlightInput.matches(self, flight: Flight) -> Bool {
 
 spec fn WindInput.matches(self, wind: Wind) -> Bool {
   @since == wind.since and @direction == wind.direction and @speed == wind.speed
+}
+
+spec fn ShiftInput.matches(self, shift: Shift) -> Bool {
+  @start == shift.start and @end == shift.end and @runway == shift.runway
 }
 
 spec fn HomeInput.matches(self, home: Home) -> Bool {

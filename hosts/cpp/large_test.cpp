@@ -123,6 +123,19 @@ void a_long_queue_held_through_a_wind_report_every_second() {
   CHECK(night.departures().size() == 1 && night.departures()[0].second == day - 1);
 }
 
+// The longest rota that a plan can have.
+void a_shift_and_a_departure_every_second() {
+  Plan plan = a_jet_every_second();
+  plan.runway_change_spacing = 1;
+  for (int64_t second = 0; second < day; second++) {
+    plan.rota.push_back({second, second + 1, second % 2});
+  }
+
+  const auto departures = Night(plan).departures();
+  CHECK(departures.size() == day);
+  for (const Departure &left : departures) CHECK(left.runway == left.second % 2);
+}
+
 void timed(const char *name, void (*test)()) {
   const auto start = std::chrono::steady_clock::now();
   test();
@@ -138,4 +151,5 @@ int main() {
   timed("a departure every second", a_departure_every_second);
   timed("one awakening of 86,400 flights", one_awakening_with_a_flight_for_every_second);
   timed("a long queue, held all day", a_long_queue_held_through_a_wind_report_every_second);
+  timed("a shift and a departure every second", a_shift_and_a_departure_every_second);
 }

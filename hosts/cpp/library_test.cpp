@@ -56,6 +56,16 @@ void an_oblique_wind_can_close_a_runway() {
   CHECK(std::abs(left[0].tailwind - 7 / std::sqrt(2.0)) < 1e-12);
 }
 
+void a_shift_overrides_the_ranks_but_not_the_wind() {
+  Plan plan = turning_wind();
+  plan.rota = {{.start = 0, .end = 2000, .runway = westward},
+               {.start = 2000, .end = 3600, .runway = eastward}};
+  const auto left = Night(plan).departures();
+  CHECK(left.size() == 2);
+  CHECK(left[0].second == 1000 && left[0].runway == westward);
+  CHECK(left[1].second == 2400 && left[1].runway == westward);
+}
+
 void departures_are_spaced() {
   Plan plan = turning_wind();
   plan.flights.assign(3, {.scheduled = 1900, .aircraft = 0, .destination = city});
@@ -202,6 +212,7 @@ void threads_can_survey_sleep_at_once() {
 int main() {
   the_wind_chooses_the_runways();
   an_oblique_wind_can_close_a_runway();
+  a_shift_overrides_the_ranks_but_not_the_wind();
   departures_are_spaced();
   a_point_hears_its_flyover();
   a_neighborhood_peaks_on_its_hill();

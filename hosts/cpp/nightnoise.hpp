@@ -27,6 +27,7 @@ using ListeningPoint = nightnoise_ListeningPointInput;
 using NoiseRow = nightnoise_NoiseRowInput;
 using Point = nightnoise_PointInput;
 using Runway = nightnoise_RunwayInput;
+using Shift = nightnoise_ShiftInput;
 using Spell = nightnoise_Spell;
 using Stretch = nightnoise_Stretch;
 using Toll = nightnoise_Toll;
@@ -60,6 +61,8 @@ struct Plan {
   std::vector<Aircraft> aircraft;
   std::vector<Flight> flights;
   std::vector<Wind> winds;
+  // The initializer lets a caller leave this out without a warning from -Wextra.
+  std::vector<Shift> rota = {};
 };
 
 struct Exposure {
@@ -218,6 +221,7 @@ inline nightnoise_Plan checked(const Plan &plan) {
       .aircraft = lend<nightnoise_AircraftInputList>(aircraft),
       .flights = lend<nightnoise_FlightInputList>(plan.flights),
       .winds = lend<nightnoise_WindInputList>(plan.winds),
+      .rota = lend<nightnoise_ShiftInputList>(plan.rota),
   };
   nightnoise_PlanOrBadInput result;
   check(nightnoise_try_PlanInput_checked(nullptr, &lent, &result));

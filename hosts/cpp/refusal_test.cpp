@@ -45,6 +45,20 @@ void a_plan_is_told_which_number_is_wrong() {
         "route 0: waypoint 1: east is NaN, but its range is -100000000 to 100000000");
 }
 
+void a_rota_is_told_which_shift_is_wrong() {
+  Plan plan = one_flight();
+  plan.runways.push_back({.start = {2500, 0}, .heading = 270, .length = 2500, .rank = 2});
+  const auto adding = [&](const Shift &shift) {
+    plan.rota = {{1000, 2000, 1}, shift};
+    return refusal([&] { Night night(plan); });
+  };
+  CHECK(adding({2000, 86401, 0}) == "shift 1: end is 86401, but its range is 0 to 86400");
+  CHECK(adding({2500, 2500, 0}) == "shift 1 has to end later than it starts");
+  CHECK(adding({1999, 3000, 0}) == "shift 1 starts before the one before it ends");
+  CHECK(adding({0, 500, 0}) == "shift 1 starts before the one before it ends");
+  CHECK(adding({2000, 3000, 2}) == "shift 1 has a runway that isn't in the plan");
+}
+
 void a_question_is_told_what_is_wrong_and_leaves_the_night_as_it_was() {
   const Night night(one_flight());
   const ListeningPoint hushed = {.place = {6000, 0}, .height = 4, .background = -1};
@@ -144,6 +158,7 @@ void every_number_in_a_plan_is_named() {
   plan.aircraft.resize(3, plan.aircraft[0]);
   plan.flights.resize(3, plan.flights[0]);
   plan.winds.push_back({.since = 1800, .direction = 270, .speed = 12});
+  plan.rota = {{1000, 2000, 2}, {2000, 5000, 0}};
   const auto fly = [&] { Night night(plan); };
   fly();
 
@@ -188,6 +203,12 @@ void every_number_in_a_plan_is_named() {
     try_range(fly, wind.since, in + "since", second);
     try_range(fly, wind.direction, in + "direction", bearing);
     try_range(fly, wind.speed, in + "speed", knots);
+  }
+  for (size_t i = 0; Shift &shift : plan.rota) {
+    const std::string in = item("shift", i++);
+    try_range(fly, shift.start, in + "start", up_to_a_day);
+    try_range(fly, shift.end, in + "end", up_to_a_day);
+    try_range(fly, shift.runway, in + "runway", position);
   }
 }
 
@@ -240,6 +261,7 @@ int main() {
   every_number_in_a_question_is_named();
   every_number_in_a_home_is_named();
   a_plan_is_told_which_number_is_wrong();
+  a_rota_is_told_which_shift_is_wrong();
   a_question_is_told_what_is_wrong_and_leaves_the_night_as_it_was();
   a_home_is_told_what_is_wrong_and_leaves_the_night_as_it_was();
 }
