@@ -18,9 +18,22 @@ pub spec fn runway_on_shift(shifts: [Shift], now: Int) -> Size? {
   shifts.first_where(shift => shift.start <= now < shift.end)?.runway
 }
 
+// True if the same runway, or none, is on shift from `from` until `until`.
+pub spec fn is_one_turn(shifts: [Shift], from: Int, until: Int) -> Bool {
+  every now in from..until {
+    runway_on_shift(shifts, now) == runway_on_shift(shifts, from)
+  }
+}
+
 // Returns the runway that's on shift, and the next second at which a shift starts or ends.
 pub fn turn_at(shifts: [Shift], now: Second) -> (Size?, Second?) {
   proved require is_rota(shifts)
+  claim result.0 == runway_on_shift(shifts, now)
+  claim if result.1 is some(ends) {
+    now < ends and is_one_turn(shifts, now, ends)
+  } else {
+    every later: Int { is_one_turn(shifts, now, later) }
+  }
 
   shift = shifts.get(shifts.partition_point(each => each.end <= now)) else return (none, none)
   if now < shift.start { (none, shift.start) } else { (shift.runway, shift.end) }

@@ -47,6 +47,23 @@ pub fn choose(plan: Plan, flight: Flight, wind: Wind, on_shift: Size?) -> Size? 
 
   var best: Size? = none
   for index, route in plan.routes {
+    invariant if best is some(at) {
+      at < index and is_allowed(plan, plan.routes[at], flight, wind)
+    }
+
+    invariant every other, passed in plan.routes[..index] {
+      if is_allowed(plan, passed, flight, wind) {
+        passed.runway != on_shift
+          and best is some(at)
+          and is_preferred(
+            plan.runways[plan.routes[at].runway],
+            plan.runways[passed.runway],
+            wind,
+            at <= other,
+          )
+      }
+    }
+
     if not is_usable(plan, route, flight, wind) { continue }
     if route.runway == on_shift { return index }
     if best is some(rival) and order(plan, plan.routes[rival], wind) <= order(plan, route, wind) {

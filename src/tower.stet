@@ -5,7 +5,7 @@
 // enough ahead. So a flight is only overtaken while the wind holds it.
 
 import ./plan { Plan }
-import ./rota { runway_on_shift, turn_at }
+import ./rota { is_one_turn, runway_on_shift, turn_at }
 import ./routing
 import ./units { Second }
 import ./wind { Wind, is_in_force, is_timeline, report_at }

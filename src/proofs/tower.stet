@@ -60,7 +60,7 @@ proof fn only_next_may_go(
   other: Departure,
 ) {
   require lists_each_once(plan, gone, queue), is_in_order(plan, queue)
-  require heads_queue(plan, queue, place, next, wind)
+  require plan.is_flyable(), heads_queue(plan, queue, place, next, wind)
   require other.flight < plan.flights.size, is_next(plan, gone, other.flight, wind)
 
   spec on_shift = runway_on_shift(plan.rota, other.second)
@@ -88,10 +88,11 @@ proof fn next_waits(
   until: Int,
 ) {
   require lists_each_once(plan, gone, queue), is_in_order(plan, queue)
-  require lasts(plan.winds, report, next.second, until)
+  require plan.is_flyable(), lasts(plan.winds, report, next.second, until)
   require heads_queue(plan, queue, place, next, plan.winds[report])
   require none_may_follow_before(plan, gone, next.second)
-  require until <= max(plan.flights[next.flight].scheduled, clear_at(plan, gone, next.runway))
+  require until <= plan.flights[next.flight].scheduled
+    or (until <= clear_at(plan, gone, next.runway) and is_one_turn(plan.rota, next.second, until))
   claim none_may_follow_before(plan, gone, until)
 
   prove every other: Departure {
