@@ -38,3 +38,16 @@ pub fn turn_at(shifts: [Shift], now: Second) -> (Size?, Second?) {
   shift = shifts.get(shifts.partition_point(each => each.end <= now)) else return (none, none)
   if now < shift.start { (none, shift.start) } else { (shift.runway, shift.end) }
 }
+
+// True if `cut` is `whole` with the shift at `at` cut in two at this second.
+pub spec fn is_cut(whole: [Shift], cut: [Shift], at: Int, second: UpToADay) -> Bool {
+  shift = whole.get(at) else return false
+  halves = [Shift { ..shift, end: second }, Shift { ..shift, start: second }]
+  shift.start < second < shift.end and cut == whole[..at] + halves + whole[at + 1..]
+}
+
+pub proof fn cut_keeps_turns(whole: [Shift], cut: [Shift], at: Int, second: UpToADay) {
+  require is_rota(whole), is_cut(whole, cut, at, second)
+  claim is_rota(cut)
+  claim every now: Int { runway_on_shift(cut, now) == runway_on_shift(whole, now) }
+}

@@ -7,10 +7,10 @@
 import ./plan { Plan }
 import ./rota { is_one_turn, runway_on_shift, turn_at }
 import ./routing
-import ./units { Second }
+import ./units { Second, UpToADay }
 import ./wind { Wind, is_in_force, is_timeline, report_at }
 
-part proofs/tower
+part proofs/tower, proofs/turns
 
 // A flight that left. The flight, the runway and the route are positions in the plan's lists.
 pub data Departure {
@@ -52,7 +52,7 @@ pub spec fn is_within_limit(plan: Plan, departure: Departure) -> Bool {
   runway = plan.runways.get(departure.runway) else return false
   every at, wind in plan.winds {
     if is_in_force(plan.winds, at, departure.second) {
-      departure.tailwind == wind.tailwind(runway.heading)
+      identical(departure.tailwind, wind.tailwind(runway.heading))
         and wind.tailwind(runway.heading) <= plan.tailwind_limit
     }
   }
@@ -137,6 +137,7 @@ pub fn sequence(plan: Plan) -> Timetable {
   claim terminates
   claim keeps_rules(plan, result.departures)
   claim lists_each_once(plan, result.departures, result.grounded)
+  claim is_in_order(plan, result.grounded)
   claim is_prompt(plan, result.departures) and is_complete(plan, result.departures)
 
   var queue = scheduled_order(plan), departures = List<Departure>(), now: Second = 0
@@ -145,7 +146,7 @@ pub fn sequence(plan: Plan) -> Timetable {
     invariant keeps_rules(plan, departures)
 
     // A flight only leaves the queue by departing, so what's left at the end is what's grounded.
-    invariant lists_each_once(plan, departures, queue)
+    invariant lists_each_once(plan, departures, queue) and is_in_order(plan, queue)
 
     // No second that was skipped was a chance to leave.
     invariant none_may_follow_before(plan, departures, now)
@@ -209,7 +210,7 @@ fn next_to_go(
       and routing.is_best(plan, departure.route, flight, wind, on_shift)
       and departure.runway == plan.routes[departure.route].runway
       and plan.runways.get(departure.runway) is some(runway)
-      and departure.tailwind == wind.tailwind(runway.heading)
+      and identical(departure.tailwind, wind.tailwind(runway.heading))
       and wind.tailwind(runway.heading) <= plan.tailwind_limit
   }
 
