@@ -5,12 +5,13 @@ import ./src/exposure { Exposure }
 import ./src/home { Home }
 import ./src/input  // C++ calls its exports before those below.
 import ./src/plan { BadPlan, Plan }
+import ./src/rota
 import ./src/sky { ListeningPoint, Sky }
 import ./src/sleep { Sleep }
 import ./src/sound { average_level }
 import ./src/toll { Toll, rank_flights, residents_woken }
 import ./src/tower { Departure, Timetable }
-import ./src/units { Decibels }
+import ./src/units { Decibels, UpToADay }
 
 // A night that has been flown. It keeps nothing of its plan's memory, and never changes.
 pub type Night { timetable: Timetable, sky: Sky }
@@ -38,6 +39,18 @@ export fn Night.fly(plan: Plan) -> Night fails BadPlan {
 
   prove toll.leave_once(timetable.departures)
   Night { sky: Sky(plan, timetable.departures), timetable }
+}
+
+// Cutting a shift into two that touch, with the same runway, gives the very same night, and so the
+// same answer to every question.
+pub proof fn cutting_a_shift_changes_nothing(plan: Plan, cut: Plan, at: Size, second: UpToADay) {
+  require plan.is_flyable(), identical(cut, Plan { ..plan, rota: cut.rota })
+  require rota.is_cut(plan.rota, cut.rota, at, second)
+  claim identical(Night.fly(cut), Night.fly(plan))
+
+  rota.cut_keeps_turns(plan.rota, cut.rota, at, second)
+  tower.same_timetable(plan, cut)
+  sky.ignores_rota(plan, cut, tower.sequence(plan).departures)
 }
 
 export fn Night.seconds(self) -> Int { @sky.seconds }

@@ -2,7 +2,7 @@
 
 import ./climb { Position, track }
 import ./loudest { Loudest, Source }
-import ./plan { Plan }
+import ./plan { Flight, Plan }
 import ./sound { NoiseCurve, energy_of, is_noise_table, level_of }
 import ./tower { Departure }
 import ./units { Decibels, Height, Period, Point, Second }
@@ -75,6 +75,19 @@ spec fn departures_on(
   )
 }
 
+// Paths are kept in the order first flown, which decides how their energies are rounded as they're
+// added.
+spec fn path_keys(flights: [Flight], departures: [Departure]) -> [(Size, Size)] {
+  left = departures.last() else return []
+  keys = path_keys(flights, departures[..departures.size - 1])
+  flight = flights.get(left.flight) else return keys
+  if keys.has((flight.aircraft, left.route)) {
+    keys
+  } else {
+    keys + [(flight.aircraft, left.route)]
+  }
+}
+
 pub fn Sky.new(plan: Plan, departures: [Departure]) -> Sky {
   proved require plan.is_flyable()
   proved require every left in departures {
@@ -82,10 +95,12 @@ pub fn Sky.new(plan: Plan, departures: [Departure]) -> Sky {
   }
 
   claim result.carries(plan, departures) and result.has_only(departures)
+  claim result.paths.keys() == path_keys(plan.flights, departures)
 
   var paths = Map<(Size, Size), FlightPath>()
   for done, departure in departures {
     invariant are_paths_of(paths, plan, departures[..done])
+    invariant paths.keys() == path_keys(plan.flights, departures[..done])
 
     (aircraft, route) = (plan.flights[departure.flight].aircraft, departure.route)
     edit path = paths.get_or_insert_by((aircraft, route), () => FlightPath(plan, aircraft, route))
@@ -93,6 +108,13 @@ pub fn Sky.new(plan: Plan, departures: [Departure]) -> Sky {
   }
 
   Sky { seconds: plan.seconds, paths }
+}
+
+// The rota only reaches the sky through the departures.
+pub proof fn ignores_rota(plan: Plan, other: Plan, departures: [Departure]) {
+  require plan.is_flyable(), other.is_flyable(), identical(other, Plan { ..plan, rota: other.rota })
+  require tower.keeps_rules(plan, departures)
+  claim identical(Sky(plan, departures), Sky(other, departures))
 }
 
 fn FlightPath.new(plan: Plan, aircraft_index: Size, route_index: Size) -> FlightPath {

@@ -3,17 +3,8 @@
 
 part of tower
 
-// Cutting a shift into two that touch, with the same runway, changes nothing.
-pub proof fn cutting_a_shift_changes_nothing(plan: Plan, cut: Plan, at: Size, second: UpToADay) {
-  require plan.is_flyable(), identical(cut, Plan { ..plan, rota: cut.rota })
-  require rota.is_cut(plan.rota, cut.rota, at, second)
-  claim cut.is_flyable() and identical(sequence(cut), sequence(plan))
-
-  rota.cut_keeps_turns(plan.rota, cut.rota, at, second)
-  same_timetable(plan, cut)
-}
-
-spec fn has_same_turns(plan: Plan, other: Plan) -> Bool {
+// True if the plans are valid, and only differ in how their rotas are written.
+pub spec fn has_same_turns(plan: Plan, other: Plan) -> Bool {
   plan.is_flyable()
     and other.is_flyable()
     and identical(other, Plan { ..plan, rota: other.rota })
@@ -22,7 +13,7 @@ spec fn has_same_turns(plan: Plan, other: Plan) -> Bool {
     }
 }
 
-proof fn same_timetable(plan: Plan, other: Plan) {
+pub proof fn same_timetable(plan: Plan, other: Plan) {
   require has_same_turns(plan, other)
   claim identical(sequence(plan), sequence(other))
 
