@@ -5,7 +5,7 @@
 // enough ahead. So a flight is only overtaken while the wind holds it.
 
 import ./plan { Plan }
-import ./rota { is_one_turn, runway_on_shift, turn_at }
+import ./rota { Shift, is_one_turn, runway_on_shift, turn_at }
 import ./routing
 import ./units { Second, UpToADay }
 import ./wind { Wind, is_in_force, is_timeline, report_at }
@@ -234,6 +234,19 @@ fn clear_at(plan: Plan, departures: [Departure], runway: Size) -> Second {
   behind_leader = plan.aircraft[plan.flights[leader.flight].aircraft].spacing
   for_change = if runway == leader.runway { 0 } else { plan.runway_change_spacing }
   leader.second + max(behind_leader, for_change)
+}
+
+// A shift's rest is only broken by a flight that couldn't have used its runway.
+pub proof fn shift_gives_rest(plan: Plan, left: Departure, shift: Shift) {
+  require plan.is_flyable(), is_cleared(plan, left)
+  require plan.rota.has(shift), shift.start <= left.second < shift.end
+
+  spec wind = plan.winds[report_at(plan.winds, left.second)]
+  claim left.runway == shift.runway
+    or wind.tailwind(plan.runways[shift.runway].heading) > plan.tailwind_limit
+    or not any route in plan.routes {
+      route.runway == shift.runway and plan.suits(route, plan.flights[left.flight])
+    }
 }
 
 // Nobody is left waiting beside an idle runway. If a flight never left, the wind held it at each
