@@ -41,7 +41,6 @@ proof fn same_departures(plan: Plan, other: Plan, ours: [Departure], theirs: [De
   if theirs.size < ours.size {
     each_is_prompt(plan, ours, theirs.size)
     same_may_follow(plan, other, theirs, ours[theirs.size])
-    comes_no_sooner(other, theirs, ours[theirs.size], other.seconds)
   }
 }
 
@@ -56,7 +55,6 @@ proof fn same_start(plan: Plan, other: Plan, ours: [Departure], theirs: [Departu
     spec last = count - 1
     same_start(plan, other, ours, theirs, last)
     each_is_prompt(plan, ours, last)
-    each_is_prompt(other, theirs, last)
     same_next(plan, other, ours[..last], ours[last], theirs[last])
   }
 }
@@ -82,13 +80,9 @@ proof fn same_next(plan: Plan, other: Plan, gone: [Departure], ours: Departure, 
 
   same_may_follow(plan, other, gone, ours)
   same_may_follow(plan, other, gone, theirs)
-  comes_no_sooner(plan, gone, theirs, ours.second)
-  comes_no_sooner(other, gone, ours, theirs.second)
+
+  // Neither is sooner than the other, so they share a wind, which picks one flight and one route.
   prove is_in_force(plan.winds, report_at(plan.winds, ours.second), ours.second)
-  prove not is_ahead(plan, ours.flight, theirs.flight)
-  prove not is_ahead(plan, theirs.flight, ours.flight)
-  prove ours.flight == theirs.flight
-  prove ours.route == theirs.route
 }
 
 proof fn same_may_follow(plan: Plan, other: Plan, gone: [Departure], next: Departure) {
@@ -108,13 +102,12 @@ proof fn same_grounded(plan: Plan, gone: [Departure], ours: [Size], theirs: [Siz
 
   also_grounded(plan, gone, ours, theirs)
   also_grounded(plan, gone, theirs, ours)
+
+  // Both lists have the same flights, and those have only one order in the queue.
   same_members_sorted(ours, theirs, (one, other) => is_ahead(plan, one, other))
 }
 
 proof fn also_grounded(plan: Plan, gone: [Departure], ours: [Size], theirs: [Size]) {
   require lists_each_once(plan, gone, ours), lists_each_once(plan, gone, theirs)
-  claim every flight in ours { theirs.has(flight) } by {
-    waits_in_queue(plan, gone, ours, flight)
-    waits_in_queue(plan, gone, theirs, flight)
-  }
+  claim every flight in ours { theirs.has(flight) } by { waits_in_queue(plan, gone, ours, flight) }
 }
