@@ -1,6 +1,6 @@
 # nightnoise
 
-A library for C++ that flies a night's departures over a town, and reports how often each neighborhood is disturbed. You supply runways, routes, aircraft noise tables, a schedule and the wind. It chooses runways, spaces the departures, climbs each aircraft along its route and adds up the sound at your listening points. You get peaks, averages, loud events and the quiet periods between them, and you can ask how often homes are woken and by which flights.
+A library for C++ that flies a night's departures over a town, and reports how often each neighborhood is disturbed. You supply runways, routes, aircraft noise tables, a schedule, the wind and any rota of runways. It chooses runways, spaces the departures, climbs each aircraft along its route and adds up the sound at your listening points. You get peaks, averages, loud events and the quiet periods between them, and you can ask how often homes are woken and by which flights.
 
 It's a simple model for comparing one night's plan with another, and not a certified noise calculation. NOTES.md has its assumptions.
 
@@ -125,6 +125,25 @@ A second that disturbs is charged to the loudest flight, and so is the settling 
 
 A home takes about as long as a point does in a survey. It takes three to five times as long if a day has fifty to several hundred aircraft in the air at once, all of one type on one route.
 
+## Let the runways take turns
+
+A plan may have a `rota`, which is a list of shifts in order of time. Add this to the end of the example's `main`:
+
+```cpp
+  nightnoise::Plan in_turns = plan;
+  in_turns.rota = {{.start = 0, .end = 2 * 3600, .runway = 1},
+                   {.start = 2 * 3600, .end = 4 * 3600, .runway = 0}};
+  for (const nightnoise::Departure &left : nightnoise::Night(in_turns).departures()) {
+    std::cout << "flight " << left.flight << " took runway " << left.runway << "\n";
+  }
+```
+
+A shift runs from its `start` up to, but not including, its `end`. Both are 0 to 86,400, and may be after the night's end. Shifts may touch or leave gaps, but not overlap.
+
+A flight whose roll begins during a shift takes that runway, whatever the ranks say. If the runway has too much tailwind, is too short or has no route for the flight, the ranks decide among the others, as they do outside the shifts. So both flights above take runway 1: the first for its shift, and the second because the wind has closed runway 0.
+
+`runway_change_spacing` still applies, so a rota can delay flights, and near morning it can ground them. A flight waits for the runway on shift even if the one in use is clear, and chooses again if the shift ends first.
+
 ## What's proved
 
 Of the input:
@@ -133,11 +152,12 @@ Of the input:
 
 Of the departures:
 
-- A plan whose numbers are in range is refused if it has one of these faults, and otherwise it's flown: wind reports that don't start at second 0 or don't get later; a noise table that's empty or doesn't get farther; a route with no runway or waypoint, or with another's runway and destination; a flight with no aircraft, or no route from a long enough runway.
+- A plan whose numbers are in range is refused if it has one of these faults, and otherwise it's flown: wind reports that don't start at second 0 or don't get later; a noise table that's empty or doesn't get farther; a route with no runway or waypoint, or with another's runway and destination; a flight with no aircraft, or no route from a long enough runway; a shift that has no runway, doesn't end later than it starts, or starts before the one before it ends.
 - No departure has more tailwind than the limit, by the wind report in force as its roll begins, and that's the tailwind it reports. A wind from straight behind counts in full, one from ahead or abeam not at all, and an oblique one by the cosine of its angle, to within 1e-11 knots.
-- Each departure takes the most preferred runway that's within the limit, is long enough and has a route to its destination. Among equals it takes the one most nearly into the wind, and then the route that's listed first. The direction that's given for a wind of 0 knots makes no difference.
-- No flight leaves before its time, after the night, or too soon behind the one ahead. Each is listed exactly once, as departed or as grounded.
-- Flights leave in their turn, at the first second that those rules allow, and one is only overtaken while the wind holds it. Flights are only grounded when those rules let no further one leave before morning. That includes waiting out a change to the preferred runway, even though the one in use is still allowed.
+- Each departure takes a runway that's within the limit, is long enough and has a route to its destination. If one of those is on shift as its roll begins, it takes that. Otherwise, and always in a plan with no shifts, it takes the one of lowest rank. Among equals it takes the one most nearly into the wind, and then the route that's listed first. The direction that's given for a wind of 0 knots makes no difference.
+- No flight leaves before its time, after the night, or too soon behind the one ahead. Each is listed exactly once, as departed or as grounded, and the grounded ones are in scheduled order.
+- Flights leave in their turn, at the first second that those rules allow, and one is only overtaken while the wind holds it. Flights are only grounded when those rules let no further one leave before morning. That includes waiting out a change to the runway that's preferred or on shift, even though the one in use is still allowed.
+- Cutting a shift into two that touch, with the same runway, changes no answer, whether of departures, sound or sleep.
 
 Of the sound:
 
@@ -165,7 +185,7 @@ Given enough memory, the checks of the input always finish without a panic, and 
 - The formula for an indoor level, in the same way, as part of comparing homes and their flights with a slow model. A sound that's just at the waking level is tried for every whole number of decibels.
 - That rounding stays small, and that no level is NaN, or outdoors is below the background. The proofs would count a NaN as quiet.
 - Which fault a refusal names. Every number that has a range is tried from C++ at each end of it and beyond, for its name, its positions and its range.
-- The order of the grounded flights.
+- That a plan with no shifts gets the same answers as before there were rotas. It's proved to follow the same rules, and the office's report is compared line by line.
 - That a list of homes takes under three times as long as surveying them, on a full day of heavy traffic.
 - Everything in hosts/cpp/, which has the C++ header, the office and their tests, and that threads can share a night.
 
