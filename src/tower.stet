@@ -7,7 +7,7 @@
 import ./plan { Plan }
 import ./rota { Shift, is_one_turn, runway_on_shift, turn_at }
 import ./routing
-import ./units { Second, UpToADay }
+import ./units { Second }
 import ./wind { Wind, is_in_force, is_timeline, report_at }
 
 part proofs/tower, proofs/turns
