@@ -146,45 +146,55 @@ A flight whose roll begins during a shift takes that runway, whatever the ranks 
 
 ## What's proved
 
+The rules for sound and sleep take one aircraft's path and loudness as given. Those are only tested, as are the other things in the next section. Two levels only count as equal if they match to the last bit, so of two flyovers that are alike, rounding may make the later one the peak.
+
 Of the input:
 
-- A number is refused exactly when it's out of its range, and a neighborhood when it has such a number or no points. A home is refused exactly when it has such a number or doesn't rise later than its bedtime, and a list when it has such a home or none. All else is passed on with the numbers that were given. The words of a refusal are only tested.
+- Every number that's out of its range is refused. So are a neighborhood with no points, a list with no homes, and a home that doesn't rise later than its bedtime.
+- A plan is also refused for any of these faults:
+  - wind reports that don't start at second 0, or don't get later
+  - a noise table that's empty, or whose distances don't increase
+  - a route with no runway or no waypoint, or with another's runway and destination
+  - a flight with no aircraft, or no route from a long enough runway
+  - a shift that has no runway, doesn't end later than it starts, or starts before the one before it ends
+- Nothing else is refused, and the numbers are used as they were given.
 
 Of the departures:
 
-- A plan whose numbers are in range is refused if it has one of these faults, and otherwise it's flown: wind reports that don't start at second 0 or don't get later; a noise table that's empty or doesn't get farther; a route with no runway or waypoint, or with another's runway and destination; a flight with no aircraft, or no route from a long enough runway; a shift that has no runway, doesn't end later than it starts, or starts before the one before it ends.
 - No departure has more tailwind than the limit, by the wind report in force as its roll begins, and that's the tailwind it reports. A wind from straight behind counts in full, one from ahead or abeam not at all, and an oblique one by the cosine of its angle, to within 1e-11 knots.
 - Each departure takes a runway that's within the limit, is long enough and has a route to its destination. If one of those is on shift as its roll begins, it takes that. Otherwise, and always in a plan with no shifts, it takes the one of lowest rank. Among equals it takes the one most nearly into the wind, and then the route that's listed first. The direction that's given for a wind of 0 knots makes no difference.
-- No flight leaves before its time, after the night, or too soon behind the one ahead. Each is listed exactly once, as departed or as grounded, and the grounded ones are in scheduled order.
-- Flights leave in their turn, at the first second that those rules allow, and one is only overtaken while the wind holds it. Flights are only grounded when those rules let no further one leave before morning. That includes waiting out a change to the runway that's preferred or on shift, even though the one in use is still allowed.
+- No flight leaves before its time, after the night, or too soon behind the one ahead. Each is listed exactly once, as departed or as grounded.
+- The grounded flights are put in scheduled order. That `grounded()` hands them over in that order is neither proved nor tested.
+- Flights leave in scheduled order, each at the first second that these rules allow. One is only overtaken while the wind leaves it no runway.
+- Flights are only grounded when these rules let no more leave before morning. A flight never takes a second-best runway to leave sooner, so waiting for a change of runway can ground it.
 - Cutting a shift into two that touch, with the same runway, changes no answer, whether of departures, sound or sleep.
 
 Of the sound:
 
 - The sound is worked out from exactly the flights that left: each once, from the second that it left, with its own route and its own type's noise table.
-- At each second, a point's level comes from adding the energy of every aircraft that's under way, at that point's place and height, to the background's. Where one aircraft is, and how much of its energy arrives, are only tested.
-- An aircraft is under way from the start of its roll until it has both passed its last waypoint and covered 30 km, or the night ends, and no longer. How far it has gone at each second, and the length of each leg, are only tested.
-- Adding waypoints on the runway to the beginning of a route leaves its aircraft in just the same places at the same seconds. Which waypoints are on the runway is only tested.
+- At each second, a point's level comes from the background's energy plus that of every aircraft that's under way, as heard at that point's place and height.
+- An aircraft is under way from the start of its roll until it has both passed its last waypoint and covered 30 km, or the night ends, and no longer.
+- Adding waypoints on the runway to the beginning of a route leaves its aircraft in just the same places at the same seconds.
 - Given a point's levels, each unbroken loud spell is exactly one event, loud and quiet seconds add up to the whole night, the peak is the highest level, and no quiet stretch is longer than the one that's reported. Of equal peaks or quiet periods, the earliest is reported.
 - A neighborhood is loud exactly when one of its points is, and its events, seconds and longest quiet period follow the same rules. Its peak is the highest level at any of its points, at the first second that one reached it.
 
 Of sleep:
 
-- At each second, a home hears the energy of every aircraft that's under way. The flight that's taken as the loudest is one of those, and no other is louder, or as loud and left earlier. Turning the energy into an indoor level is only tested.
+- At each second, a home hears the energy of every aircraft that's under way. The flight that's named as the loudest really is the loudest of those, and among equals it's the one that left first. Turning the energy into an indoor level is only tested.
 - Given its indoor levels, a home is awake at just the seconds in bed that disturb, or that come at most the settling time after one that did. Its seconds awake and asleep add up to its time in bed.
 - Each unbroken stretch awake is exactly one awakening, with its highest level, and they're listed in order. No sleep is longer than the one that's reported. Of equal levels or sleeps, the earliest is reported.
 - Every second awake is charged to exactly one flight, which had left by then: the loudest if the second disturbs, and otherwise that of the second before. An awakening lists each of its flights once, with its seconds, in the order first charged.
 - In a list, each home gets the answer that it would alone, and the residents of each home that woke are counted once. Just the flights that are charged with anything are listed, each once, with the right totals and in the right order. Their lost sleep adds up to the residents' time awake.
 
-Given enough memory, the checks of the input always finish without a panic, and so do flying a plan, `levels`, `listen`, `survey` and `sleep` with input that passed them. So does `survey_sleep`, unless a total doesn't fit in 64 bits. The proofs trust Stet's standard library, including its cosines, powers and logarithms.
+Given enough memory, checking the input always finishes without a crash. Once the input has passed, so do flying a plan, `levels`, `listen`, `survey` and `sleep`. So does `survey_sleep`, unless a total doesn't fit in 64 bits. The proofs trust Stet's standard library, including its cosines, powers and logarithms.
 
 ## What's only tested
 
-- One aircraft's sound: its roll, climb and turns, which waypoints are on its runway, the direction that it flies on in, its distance from a point, and reading its noise table. These are compared with worked examples, and at random airports with a separate model, to within 1e-9 dB. One flight is followed for a whole day.
+- One aircraft's path and loudness: its roll, climb and turns, the length of its route and how far it has gone, which waypoints are on its runway, the direction that it flies on in, its distance from a point, and reading its noise table. These are compared with worked examples, and at random airports with a separate model, to within 1e-9 dB. One flight is followed for a whole day.
 - The formula for an average, in the same way. It's proved to be given that point's levels.
 - The formula for an indoor level, in the same way, as part of comparing homes and their flights with a slow model. A sound that's just at the waking level is tried for every whole number of decibels.
 - That rounding stays small, and that no level is NaN, or outdoors is below the background. The proofs would count a NaN as quiet.
-- Which fault a refusal names. Every number that has a range is tried from C++ at each end of it and beyond, for its name, its positions and its range.
+- The words of a refusal, and which fault it names. Every number that has a range is tried from C++ at each end of it and beyond, for its name, its positions and its range.
 - That a plan with no shifts gets the same answers as before there were rotas. It's proved to follow the same rules, and the office's report is compared line by line.
 - That a list of homes takes under three times as long as surveying them, on a full day of heavy traffic.
 - Everything in hosts/cpp/, which has the C++ header, the office and their tests, and that threads can share a night.
