@@ -26,3 +26,41 @@ Each starts from the night in the rota's ticket: README's runways and aircraft, 
 
 - The grounded flights' order is proved of the timetable, but isn't claimed of what `grounded()` returns. With the list reversed in `Night.fly`, all the proofs, tests and C++ checks still pass. The order was right in every plan above.
 - The proved ties are between levels that are equal to the last bit, as item 3 shows.
+
+## 2027-01-08, at 4e3a5ac
+
+**One bug found.** It takes a waypoint that's exactly at a limit, so it will be rare, but it changes who is woken.
+
+This review looked at routes, noise tables and the calling program, where the last one looked mostly at the rota. Each input below starts from this night: 3,600 s, a calm, README's runway 0, its route and its aircraft, and one flight at 600. A home is README's, moved to the place that's named, and the threshold is 60.
+
+### Bug: at some headings, a waypoint exactly 100 m from the center line isn't skipped
+
+**Input.** Give the runway heading 60, and the route (200, 0), (34641, 20000).
+
+**Right answer.** (200, 0) is 173 m along the runway, and 200 × sin 30° = exactly 100 m beside it. README says that a waypoint "at most 100 m" from the center line is skipped, and rule 12 in NOTES.md says that adding one changes no answer. So the answers should be those of (34641, 20000) alone.
+
+**What it did.** The aircraft turned back for the waypoint, with no warning:
+
+| Home | Right answer | The program's answer |
+|-|-|-|
+| (10392, 6000) | 1 event, a peak of 62.54 dB, awake for 618 s | No event, 55.97 dB, never woken |
+| (-433, -250) | 1 event, awake for 632 s | 2 events, awake for 687 s |
+
+It also turns back at heading 210 for (0, -200), at 240 and 300 for (-200, 0), and at 330 for (0, 200). It's right at heading 30 for (0, 200), at 120 for (200, 0) and at 150 for (0, -200). So an airport and its mirror image can get different answers.
+
+### Tried, with no fault
+
+- 10,000 random airports, each changed in ten ways that should change no answer. They were turned, mirrored, moved to a national grid and started later, their lists were reversed, each flight got its own type, legs and table rows were split, and waypoints were repeated or added just inside the 100 m. Departures, groundings and charges matched, and levels were within 1e-9 dB. So was the energy sum of the flights flown one at a time.
+- Callers that change the rounding mode, flush tiny floats to zero, trap on float errors, fork, have a 96 KB stack, or fly a night before `main`. All got the same answers, to the last bit.
+- 15,000 short-lived threads, eight threads being refused at once, valgrind, and the address and undefined-behavior sanitizers on the caller.
+- `make -j4` in a fresh clone, with no release first. Its answers for the sample town match the release's.
+- 100,000 points in the sample town (50 s), as many homes (41 s), 200,000 routes (0.7 s), and 1,200 types on a route of 10,000 km (2.4 GB, and 3 s for a point).
+
+### For the owner to decide
+
+1. **Should a route that turns straight back be refused?** A line that begins on the taxiway, such as (-150, 0), (0, 0), (2500, 0), (40000, 0), sends the aircraft along the runway three times. The home at (12000, 0) loses its one event and its awakening, and the one at (-500, 0) gets two events. README's rule allows it, but only warns of a waypoint beside the runway.
+2. **Should a last leg of one centimeter steer the rest of the flight?** With the route (4000, 0), the home at (6000, 0) hears 74.49 dB and wakes. Add (4000, 0.01), as a double click on a map might, and the aircraft flies 26 km north. The home hears 54.93 dB and sleeps. README says "any length", and a test expects it.
+3. **Should an aircraft fall silent at a last waypoint while it's still heard?** Use the sample town's freighter, a runway of 3,000 m and a threshold of 55. The point at (35000, 0) has no event and 45.31 dB if the route is (30000, 0), but one event and 56.21 dB if it's (60000, 0). README warns of it, but no answer shows it.
+4. **Should a noise table that gets louder with distance be refused?** With the last row's 20 dB mistyped as 200, the home at (0, 20000) hears 197.5 dB and not 32.15, with no warning.
+5. **Should running out of memory give that memory back?** A call throws `std::bad_alloc`, but keeps what it had taken. I capped the library at 200 MB by `nightnoise_use_allocator`, and flew a day of 1,200 flights, each of its own type, on a route of 1,000 km. After the throw, 199.7 MB were still held, and questions about the sample town, which had fitted before, threw too. When I failed each of 611 allocations in turn, each threw, 602 leaked, and no later answer was wrong. README only makes promises "given enough memory".
+6. **Should flights that are scheduled after the night slow it down?** Take eight hours, 400 routes and a wind, reported each minute, that closes the runway. With a flight every 72 s, flying takes 0.1 s for a day's schedule, 3 s for a month's and 36 s for a year's.
