@@ -71,9 +71,48 @@ pub fn calm_plan(flights: [Flight]) -> Plan {
   }
 }
 
+// A calm hour in which jets are due at these seconds, to fly east over the couple's home. The one
+// runway goes from (0, 0) to (2500, 0).
+pub fn jets_at(scheduled: [Second]) -> Plan {
+  noise = [
+    NoiseRow { distance: 60.0, level: 99.0 },
+    NoiseRow { distance: 300.0, level: 82.0 },
+    NoiseRow { distance: 1200.0, level: 64.0 },
+    NoiseRow { distance: 15_000.0, level: 20.0 },
+  ]
+
+  Plan {
+    seconds: 3600,
+    tailwind_limit: 5.0,
+    runway_change_spacing: 300,
+    runways: [Runway { start: point(0.0, 0.0), heading: 90, length: 2500.0, rank: 1 }],
+    routes: [Route { runway: eastward, destination: city, waypoints: [point(40_000.0, 0.0)] }],
+    aircraft: [Aircraft { roll: 1800.0, speed: 85.0, climb_rate: 11.0, spacing: 90, noise }],
+    flights: scheduled.map(second => flight_at(second)),
+    winds: [wind_from(0, 0.0)],
+  }
+}
+
+// The same, but with one shift in which they fly west.
+pub fn jets_in_turns(scheduled: [Second]) -> Plan {
+  var night = Plan { ..jets_at(scheduled), rota: [shift_of(1000, 2000, westward)] }
+  night.runways.push(Runway { start: point(2500.0, 0.0), heading: 270, length: 2500.0, rank: 2 })
+  night.routes.push(Route {
+    runway: westward,
+    destination: city,
+    waypoints: [point(-40_000.0, 0.0)],
+  })
+
+  night
+}
+
+pub fn home_at(east: Coordinate, north: Coordinate) -> ListeningPoint {
+  ListeningPoint { place: point(east, north), height: 4.0, background: 32.0 }
+}
+
 // Two people who are in bed for the first hour, under the way east.
 pub const couple = Home {
-  point: ListeningPoint { place: point(6000.0, 0.0), height: 4.0, background: 32.0 },
+  point: home_at(6000.0, 0.0),
   residents: 2,
   insulation: 15.0,
   waking_level: 45.0,

@@ -2,40 +2,9 @@
 
 import random
 import ../nightnoise { Night }
-import /src/plan { Aircraft, Plan, Route, Runway }
+import /src/plan { Plan }
 import /src/samples {
-  city, couple, eastward, flight_at, island, point, random_plan, shift_of, westward, wind_from,
-}
-import /src/sound { NoiseRow }
-import /src/units { Second }
-
-// A calm hour in which jets are due at these seconds. They fly east over the couple's home, apart
-// from one shift.
-fn jets_at(scheduled: [Second]) -> Plan {
-  noise = [
-    NoiseRow { distance: 60.0, level: 99.0 },
-    NoiseRow { distance: 300.0, level: 82.0 },
-    NoiseRow { distance: 1200.0, level: 64.0 },
-    NoiseRow { distance: 15_000.0, level: 20.0 },
-  ]
-
-  Plan {
-    seconds: 3600,
-    tailwind_limit: 5.0,
-    runway_change_spacing: 300,
-    runways: [
-      Runway { start: point(0.0, 0.0), heading: 90, length: 2500.0, rank: 1 },
-      Runway { start: point(2500.0, 0.0), heading: 270, length: 2500.0, rank: 2 },
-    ],
-    routes: [
-      Route { runway: eastward, destination: city, waypoints: [point(40_000.0, 0.0)] },
-      Route { runway: westward, destination: city, waypoints: [point(-40_000.0, 0.0)] },
-    ],
-    aircraft: [Aircraft { roll: 1800.0, speed: 85.0, climb_rate: 11.0, spacing: 90, noise }],
-    flights: scheduled.map(second => flight_at(second)),
-    winds: [wind_from(0, 0.0)],
-    rota: [shift_of(1000, 2000, westward)],
-  }
+  couple, eastward, island, jets_in_turns, random_plan, shift_of, westward, wind_from,
 }
 
 // Each departure's second and runway.
@@ -52,46 +21,52 @@ fn awakenings(plan: Plan) -> List<(Int, Int, Int)> {
 }
 
 test "a shift gives one side of town a rest" {
-  plan = jets_at([600, 1500, 2400])
+  plan = jets_in_turns([600, 1500, 2400])
   expect board(plan) == [(600, eastward), (1500, westward), (2400, eastward)]
   expect awakenings(plan) == [(675, 633, 0), (2475, 633, 2)]
 }
 
 test "with no shifts, or only one after the night, the ranks decide" {
-  var plan = Plan { ..jets_at([600, 1500, 2400]), rota: [] }
+  var plan = Plan { ..jets_in_turns([600, 1500, 2400]), rota: [] }
   if each(false, true) { plan.rota.push(shift_of(4000, 5000, westward)) }
   expect board(plan) == [(600, eastward), (1500, eastward), (2400, eastward)]
   expect awakenings(plan) == [(675, 633, 0), (1575, 633, 1), (2475, 633, 2)]
 }
 
 test "a shift includes its start, and not its end" {
-  for outside in [999, 2000] { expect board(jets_at([outside])) == [(outside, eastward)] }
-  for inside in [1000, 1999] { expect board(jets_at([inside])) == [(inside, westward)] }
+  for outside in [999, 2000] {
+    expect board(jets_in_turns([outside])) == [(outside, eastward)]
+  }
+
+  for inside in [1000, 1999] {
+    expect board(jets_in_turns([inside])) == [(inside, westward)]
+  }
 }
 
 test "a delayed flight gets the runway that's on shift as its roll begins" {
-  expect board(jets_at([950, 960])) == [(950, eastward), (1250, westward)]
+  expect board(jets_in_turns([950, 960])) == [(950, eastward), (1250, westward)]
 }
 
 test "a flight takes another runway if the shift's has no route for it" {
-  var plan = jets_at([1500])
+  var plan = jets_in_turns([1500])
   plan.routes[1].destination = island
   expect board(plan) == [(1500, eastward)]
 }
 
 test "a flight takes another runway if the shift's is too short" {
-  var plan = jets_at([1500])
+  var plan = jets_in_turns([1500])
   plan.runways[westward].length = 1500.0
   expect board(plan) == [(1500, eastward)]
 }
 
 test "a flight takes another runway while the shift's has too much tailwind" {
   winds = [wind_from(90, 5.1), wind_from(90, 5.0, since: 1101)]
-  expect board(Plan { ..jets_at([1100, 1500]), winds }) == [(1100, eastward), (1500, westward)]
+  expect board(Plan { ..jets_in_turns([1100, 1500]), winds })
+    == [(1100, eastward), (1500, westward)]
 }
 
 test "a shift outweighs any rank" {
-  var plan = jets_at([1500])
+  var plan = jets_in_turns([1500])
   plan.runways[eastward].rank = Int.min_value()
   plan.runways[westward].rank = Int.max_value()
   expect board(plan) == [(1500, westward)]
@@ -103,7 +78,7 @@ test "shifts that touch hand over at that second" {
     shift_of(1000, 2000, eastward),
     shift_of(2000, 86_400, westward),
   ]
-  plan = Plan { ..jets_at([600, 1000, 2400]), rota }
+  plan = Plan { ..jets_in_turns([600, 1000, 2400]), rota }
   expect board(plan) == [(600, westward), (1000, eastward), (2400, westward)]
   expect awakenings(plan) == [(1075, 633, 1)]
 }

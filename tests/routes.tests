@@ -1,40 +1,15 @@
 // What a home hears of one flight, for routes as the office draws them.
 
 import ../nightnoise { Night }
-import /src/plan { Aircraft, Flight, Plan, Route, Runway }
+import /src/samples { home_at, jets_at, point }
 import /src/sky { ListeningPoint }
-import /src/sound { NoiseRow }
-import /src/units { Coordinate, Point }
-import /src/wind { Wind }
-
-const background = 32.0
+import /src/units { Coordinate }
 
 // An hour in which one jet leaves at second 600, from a runway that goes from (0, 0) to (2500, 0).
 fn night_along(places: [(Coordinate, Coordinate)]) -> Night {
-  waypoints = places.map(((east, north)) => Point { east, north })
-  noise = [
-    NoiseRow { distance: 60.0, level: 99.0 },
-    NoiseRow { distance: 300.0, level: 82.0 },
-    NoiseRow { distance: 1200.0, level: 64.0 },
-    NoiseRow { distance: 15_000.0, level: 20.0 },
-  ]
-
-  Night.fly(Plan {
-    seconds: 3600,
-    tailwind_limit: 5.0,
-    runway_change_spacing: 300,
-    runways: [
-      Runway { start: Point { east: 0.0, north: 0.0 }, heading: 90, length: 2500.0, rank: 0 },
-    ],
-    routes: [Route { runway: 0, destination: 0, waypoints }],
-    aircraft: [Aircraft { roll: 1800.0, speed: 85.0, climb_rate: 11.0, spacing: 90, noise }],
-    flights: [Flight { scheduled: 600, aircraft: 0, destination: 0 }],
-    winds: [Wind { since: 0, direction: 90, speed: 4.0 }],
-  })
-}
-
-fn home_at(east: Coordinate, north: Coordinate) -> ListeningPoint {
-  ListeningPoint { place: Point { east, north }, height: 4.0, background }
+  var plan = jets_at([600])
+  plan.routes[0].waypoints = places.map(((east, north)) => point(east, north))
+  Night.fly(plan)
 }
 
 // Each event's first and last second.
@@ -49,7 +24,7 @@ fn peak(night: Night, home: ListeningPoint) -> (F64, Int) {
 }
 
 fn last_heard(night: Night, home: ListeningPoint) -> Int? {
-  night.levels(home).find_last_where(level => level > background)
+  night.levels(home).find_last_where(level => level > home.background)
 }
 
 test "an aircraft is heard to the end of a long route" {

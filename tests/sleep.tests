@@ -2,33 +2,12 @@
 
 import ../nightnoise { Night, SleepReport }
 import /src/home { Home }
-import /src/plan { Aircraft, Plan, Route, Runway }
-import /src/samples { city, couple, flight_at, point, wind_from }
+import /src/plan { Aircraft, Plan }
+import /src/samples { couple, jets_at, point, wind_from }
 import /src/sky { ListeningPoint }
 import /src/sleep { Sleep }
 import /src/sound { NoiseRow }
-import /src/units { Coordinate, Second }
-
-// An hour in which jets are due at these seconds, to fly east over the couple's home.
-fn jets_at(scheduled: [Second]) -> Plan {
-  noise = [
-    NoiseRow { distance: 60.0, level: 99.0 },
-    NoiseRow { distance: 300.0, level: 82.0 },
-    NoiseRow { distance: 1200.0, level: 64.0 },
-    NoiseRow { distance: 15_000.0, level: 20.0 },
-  ]
-
-  Plan {
-    seconds: 3600,
-    tailwind_limit: 5.0,
-    runway_change_spacing: 300,
-    runways: [Runway { start: point(0.0, 0.0), heading: 90, length: 2500.0, rank: 0 }],
-    routes: [Route { runway: 0, destination: city, waypoints: [point(40_000.0, 0.0)] }],
-    aircraft: [Aircraft { roll: 1800.0, speed: 85.0, climb_rate: 11.0, spacing: 90, noise }],
-    flights: scheduled.map(second => flight_at(second)),
-    winds: [wind_from(90, 4.0)],
-  }
-}
+import /src/units { Coordinate }
 
 // Each awakening's first and last second, and its flights with their seconds.
 fn awakenings(sleep: Sleep) -> List<Text> {
