@@ -31,6 +31,11 @@ export fn Night.fly(plan: Plan) -> Night fails BadPlan {
       and result.sky.carries(plan, result.departures())
   }
 
+  // No aircraft is louder from farther away.
+  claim if succeeds {
+    every aircraft in plan.aircraft { sound.never_gets_louder(aircraft.noise) }
+  }
+
   plan.validate()
   timetable = tower.sequence(plan)
   prove every left in timetable.departures {

@@ -34,6 +34,15 @@ pub fn is_noise_table(rows: [NoiseRow]) -> Bool {
   not rows.is_empty()
 }
 
+// True if no row is louder than any that's nearer.
+pub spec fn never_gets_louder(rows: [NoiseRow]) -> Bool {
+  every near in rows {
+    every far in rows {
+      if near.distance <= far.distance { far.level <= near.level }
+    }
+  }
+}
+
 // A noise table that can be read at any distance.
 pub type NoiseCurve { bands: List<Band> }
   claim @bands.size > 0

@@ -3,7 +3,7 @@
 import ../nightnoise { Night }
 import /src/plan { Aircraft, Plan }
 import /src/samples { home_at, jets_at }
-import /src/sound { NoiseRow }
+import /src/sound { NoiseCurve, NoiseRow, level_of }
 
 // Returns none if the plan is flown.
 fn refusal(plan: Plan) -> Text? {
@@ -29,4 +29,27 @@ test "a table may stay level but not rise, even if no flight uses its aircraft" 
 
   plan.aircraft[1].noise[1].level = 80.0
   expect refusal(plan) is none
+}
+
+test "an aircraft that's flown gets no louder at its rows, between them or beyond them" (
+  first: NoiseRow,
+  others: List<NoiseRow>,
+) {
+  var noise = (others + [first]).sorted_by(row => row.distance), plan = jets_at([600])
+  noise.dedup_by(row => row.distance)
+  plan.aircraft[0].noise = noise
+
+  // Putting its levels in order is all that a refused table needs.
+  if refusal(plan) is not none {
+    for at, row in noise.sorted_by(row => -row.level) {
+      plan.aircraft[0].noise[at].level = row.level
+    }
+
+    expect plan.aircraft[0].noise != noise and refusal(plan) is none
+  }
+
+  curve = NoiseCurve(plan.aircraft[0].noise)
+  distances = noise.flat_map(row => [0.5, 0.99, 1.0, 2.0].map(share => share * row.distance))
+  levels = distances.sorted().map(distance => level_of(curve.energy_at(distance)))
+  for at in 1..levels.size { expect levels[at] <= levels[at - 1] + 1e-9 }
 }
