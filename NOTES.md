@@ -21,6 +21,7 @@ None.
 15. Every second awake is charged to exactly one flight, which had left by then. So the flights' lost sleep adds up to the residents' time awake.
 16. A plan with no shifts gets just the answers that it did before there were rotas.
 17. Cutting a shift into two that touch, with the same runway, changes no answer.
+18. No plan is flown in which an aircraft gets louder with distance.
 
 ## Other rules
 - A tailwind exactly at the limit is allowed.
@@ -42,6 +43,7 @@ None.
 - The wind only chooses runways. It doesn't bend a track, change a climb or carry sound.
 - A route that's given no waypoints is refused, but one whose waypoints are all skipped is flown straight on from the runway.
 - An aircraft speeds up evenly to liftoff, then keeps its speed and rate of climb, and turns at once at each waypoint.
+- Of a noise table's rows that are louder than the one before, by however little, the first is named. If its distances don't increase either, it's refused for those.
 - A noise table is interpolated in decibels against the logarithm of distance. Nearer than its first row the level is that row's, and beyond its last it falls 6 dB for each doubling.
 - Sound is sampled once a second, from where the aircraft is then. It takes no time to arrive, and nothing shields or reflects it.
 - Every outdoor level includes the point's background.

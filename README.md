@@ -83,6 +83,8 @@ dist/example
 
 A second is loud if its level is at or above the threshold. A bad plan, or a number that's out of range, throws `nightnoise::Error`. Its message says where the number is, with positions counted from 0, as in `wind report 1: direction is 370, but its range is 0 to 360`. dist/c/nightnoise.h describes each field and its range, in the struct whose name doesn't end in `Input`. A night may last up to 24 hours, and threads may share one. A point takes about 0.5 ms in the sample town, and 8 ms for a full day of heavy traffic.
 
+A noise table's levels may stay equal from row to row, but not rise. One that does is refused, as in `aircraft 0: noise row 2 is louder than the row before it`. The mistake may be in either of those rows, and one that leaves the levels in order isn't noticed.
+
 Keep the threshold above every point's background. A point whose background is at or above it is loud all night, so that point and its whole neighborhood get one event and no quiet period, however many flights pass.
 
 A route goes down the whole runway, and then through its waypoints. Those at its beginning that are on the runway are skipped, which means those at most 100 m from the nearest point of its center line. From the first that isn't, all are flown, even if they come back over the runway. So the aircraft does turn back for one that's beside the runway and more than 100 m out.
@@ -153,7 +155,7 @@ Of the input:
 - Every number that's out of its range is refused. So are a neighborhood with no points, a list with no homes, and a home that doesn't rise later than its bedtime.
 - A plan is also refused for any of these faults:
   - wind reports that don't start at second 0, or don't get later
-  - a noise table that's empty, or whose distances don't increase
+  - a noise table that's empty, whose distances don't increase, or that has a row louder than a nearer one, even if no flight uses it
   - a route with no runway or no waypoint, or with another's runway and destination
   - a flight with no aircraft, or no route from a long enough runway
   - a shift that has no runway, doesn't end later than it starts, or starts before the one before it ends

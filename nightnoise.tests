@@ -146,6 +146,7 @@ test "any numbers in range give levels between the background and the table's lo
 ) {
   var noise = (odd.aircraft.noise + [odd.row]).sorted_by(row => row.distance)
   noise.dedup_by(row => row.distance)
+  for at, row in noise.sorted_by(row => -row.level) { noise[at].level = row.level }
 
   var night = calm_plan([flight_at(0, destination: island)])
   night.seconds = 100

@@ -2,7 +2,7 @@
 // positions in the plan's lists, counted from 0.
 
 import ./rota { Shift, is_rota }
-import ./sound { NoiseRow, goes_outward, is_noise_table }
+import ./sound { NoiseRow, find_louder_row, goes_outward, is_noise_table, never_gets_louder }
 import ./units { Bearing, Knots, Meters, MetersPerSecond, Period, Point, Second }
 import ./wind { Wind, is_timeline }
 
@@ -35,7 +35,7 @@ pub data Aircraft {
   climb_rate: MetersPerSecond,
   // The least time from the start of its roll to the start of the next aircraft's.
   spacing: Period,
-  // At least one row, from the nearest to the farthest.
+  // At least one row, from the nearest to the farthest. None may be louder than the one before.
   noise: List<NoiseRow>,
 }
 
@@ -74,7 +74,7 @@ pub fn Plan.serves(self, route: Route, flight: Flight) -> Bool {
 }
 
 // Why a plan can't be flown. A number is the position of the wind report, the aircraft, the route,
-// the flight or the shift that's at fault.
+// the flight or the shift that's at fault, and a second is that of a row in its noise table.
 pub type BadPlan =
   | no_wind_at_start
   | wind_out_of_order(Size)
@@ -87,6 +87,7 @@ pub type BadPlan =
   | empty_shift(Size)
   | shift_out_of_order(Size)
   | unknown_shift_runway(Size)
+  | louder_noise_row(Size, Size)
 
 BadPlan is Shown {
   fn text(self) -> Text {
@@ -102,6 +103,8 @@ BadPlan is Shown {
       :empty_shift(at) => "shift {at} has to end later than it starts"
       :shift_out_of_order(at) => "shift {at} starts before the one before it ends"
       :unknown_shift_runway(at) => "shift {at} has a runway that isn't in the plan"
+      :louder_noise_row(at, row) =>
+        "aircraft {at}: noise row {row} is louder than the row before it"
     }
   }
 }
@@ -114,7 +117,9 @@ pub spec fn Plan.is_flyable(self) -> Bool {
   is_timeline(@winds)
     and is_rota(@rota)
     and (every shift in @rota { shift.runway < @runways.size })
-    and (every aircraft in @aircraft { goes_outward(aircraft.noise) })
+    and (every aircraft in @aircraft {
+      goes_outward(aircraft.noise) and never_gets_louder(aircraft.noise)
+    })
     and (every route in @routes { route.runway < @runways.size and route.waypoints.size > 0 })
     and (every j in 0..@routes.size {
       every i in 0..j { not is_same_way(@routes[i], @routes[j]) }
@@ -136,6 +141,9 @@ pub fn Plan.validate(self) fails BadPlan {
   validate_rota(@rota, @runways.size)
   for at, aircraft in @aircraft {
     if not is_noise_table(aircraft.noise) { fail :bad_noise_table(at) }
+
+    // A level was probably mistyped, and the report would be wrong but believable.
+    if find_louder_row(aircraft.noise) is some(row) { fail :louder_noise_row(at, row) }
   }
 
   var seen = Set<(Int, Int)>()

@@ -43,6 +43,18 @@ pub spec fn never_gets_louder(rows: [NoiseRow]) -> Bool {
   }
 }
 
+// Returns the position of the first row that's louder than the one before it.
+pub fn find_louder_row(rows: [NoiseRow]) -> Size? {
+  proved require goes_outward(rows)
+  claim (result is none) == never_gets_louder(rows)
+
+  for at in 1..rows.size {
+    if rows[at].level > rows[at - 1].level { return at }
+  }
+
+  none
+}
+
 // A noise table that can be read at any distance.
 pub type NoiseCurve { bands: List<Band> }
   claim @bands.size > 0

@@ -45,6 +45,21 @@ void a_plan_is_told_which_number_is_wrong() {
         "route 0: waypoint 1: east is NaN, but its range is -100000000 to 100000000");
 }
 
+void a_noise_table_is_told_which_row_is_louder() {
+  Plan plan = one_flight();
+  plan.aircraft.push_back(plan.aircraft[0]);
+  const auto with_table = [&](const std::vector<NoiseRow> &noise) {
+    plan.aircraft[1].noise = noise;
+    return refusal([&] { Night night(plan); });
+  };
+  CHECK(with_table({{60, 99}, {300, 28}, {1200, 64}, {15000, 200}}) ==
+        "aircraft 1: noise row 2 is louder than the row before it");
+
+  // This one's levels are right, and it's just listed backward.
+  CHECK(with_table({{300, 82}, {60, 99}}) ==
+        "aircraft 1 needs a noise table whose distances increase");
+}
+
 void a_rota_is_told_which_shift_is_wrong() {
   Plan plan = one_flight();
   plan.runways.push_back({.start = {2500, 0}, .heading = 270, .length = 2500, .rank = 2});
@@ -261,6 +276,7 @@ int main() {
   every_number_in_a_question_is_named();
   every_number_in_a_home_is_named();
   a_plan_is_told_which_number_is_wrong();
+  a_noise_table_is_told_which_row_is_louder();
   a_rota_is_told_which_shift_is_wrong();
   a_question_is_told_what_is_wrong_and_leaves_the_night_as_it_was();
   a_home_is_told_what_is_wrong_and_leaves_the_night_as_it_was();
