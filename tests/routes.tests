@@ -1,13 +1,20 @@
 // What a home hears of one flight, for routes as the office draws them.
 
 import ../nightnoise { Night }
-import /src/samples { home_at, jets_at, point }
+import /src/home { Home }
+import /src/samples { couple, home_at, jets_at, point }
 import /src/sky { ListeningPoint }
-import /src/units { Coordinate }
+import /src/units { Bearing, Coordinate, Point }
 
-// An hour in which one jet leaves at second 600, from a runway that goes from (0, 0) to (2500, 0).
-fn night_along(places: [(Coordinate, Coordinate)]) -> Night {
+// An hour in which one jet leaves at second 600, from a runway that's 2500 meters long.
+fn night_along(
+  places: [(Coordinate, Coordinate)],
+  heading: Bearing = 90,
+  start: Point = point(0.0, 0.0),
+) -> Night {
   var plan = jets_at([600])
+  plan.runways[0].heading = heading
+  plan.runways[0].start = start
   plan.routes[0].waypoints = places.map(((east, north)) => point(east, north))
   Night.fly(plan)
 }
@@ -67,6 +74,38 @@ test "a waypoint is skipped 99 meters from the runway, and flown at 101" {
   (north, silent_after) = each((99.0, 1091), (101.0, 1127))
   night = night_along([(1000.0, north), (40_000.0, 0.0)])
   expect last_heard(night, home_at(-500.0, 0.0)) == silent_after
+}
+
+// A home's events, and its seconds awake.
+fn disturbance(night: Night, home: ListeningPoint) -> (Int, Int) {
+  (events(night, home).size, night.sleep(Home { ..couple, point: home }).awake_seconds)
+}
+
+test "a waypoint is skipped exactly 100 meters from an oblique runway, and flown a little beyond" {
+  (ahead, behind) = (home_at(10_392.0, 6000.0), home_at(-433.0, -250.0))
+  straight_on = night_along([(200.0, 0.0), (34_641.0, 20_000.0)], 60)
+  expect disturbance(straight_on, ahead) == (1, 618) and peak(straight_on, ahead).0 == 62.54
+  expect disturbance(straight_on, behind) == (1, 632)
+
+  turning_back = night_along([(200.01, 0.0), (34_641.0, 20_000.0)], 60)
+  expect disturbance(turning_back, ahead) == (0, 0) and peak(turning_back, ahead).0 == 55.97
+  expect disturbance(turning_back, behind) == (2, 687)
+}
+
+test "that waypoint is skipped however the airport is turned, mirrored or moved" {
+  (east, north) = each((0.0, 0.0), (500_000.0, 5_000_000.0))
+  (headings, to_east, to_north) = each(
+    ([30, 330], 0.0, 200.0),
+    ([60, 120], 200.0, 0.0),
+    ([150, 210], 0.0, -200.0),
+    ([240, 300], -200.0, 0.0),
+  )
+
+  (start, home) = (point(east, north), home_at(east + 500.0, north + 300.0))
+  for heading in headings {
+    expect night_along([(east + to_east, north + to_north)], heading, start).levels(home)
+      == night_along([(east, north)], heading, start).levels(home)
+  }
 }
 
 test "a route that really comes back over the runway is heard twice" {
