@@ -62,6 +62,41 @@ test "a waypoint is on the runway up to exactly 100 meters from a side or an end
   expect not is_on_runway(toward(heading), beyond)
 }
 
+type Share = F64 where 0.0 <= it <= 1.0
+
+// Points that are this many meters from the runway. They're a share of the way along each side and
+// around each end, unless that's off the map.
+fn points_around(runway: Runway, meters: F64, share: Share) -> List<Point> {
+  heading = F64(runway.heading).to_radians()
+  (beside, turn) = (share * runway.length, 180.0 * share)
+  ways = [(beside, -90.0), (beside, 90.0), (0.0, turn + 90.0), (F64(runway.length), turn - 90.0)]
+  ways.filter_map(((along, degrees)) => {
+    outward = heading + degrees.to_radians()
+    east = try Coordinate.of(runway.start.east + along * heading.sin() + meters * outward.sin())
+    north = try Coordinate.of(runway.start.north + along * heading.cos() + meters * outward.cos())
+    some(point(east, north))
+  })
+}
+
+test "at any heading and place, a runway reaches out 100 meters, and not a millimeter more" (
+  drawn: Runway,
+  share: Share,
+) {
+  // Rounding is at its worst on the longest runway, in a corner of the map.
+  for anywhere in [
+    drawn,
+    Runway { ..drawn, start: point(-99_999_000.1, 99_999_000.1), length: 1e7 },
+  ] {
+    for heading in 0..=360 {
+      runway = Runway { ..anywhere, heading }
+      expect skip_lead_in(runway, points_around(runway, 100.0, share)).is_empty()
+      for beyond in points_around(runway, 100.000_999, share) {
+        expect skip_lead_in(runway, [beyond]) == [beyond]
+      }
+    }
+  }
+}
+
 test "a track stops when its time is up" {
   expect track(jet, toward(0), [point(0.0, 1e8)], 45).size == 45
 }
