@@ -15,7 +15,7 @@ None.
 9. A neighborhood's peak is the highest level at any of its points, at the second when it was reached.
 10. Two reports of the same wind, such as two calms, give a flight the same route.
 11. An aircraft is heard from the start of its roll until it has both passed its last waypoint and covered 30 km, or the night ends.
-12. Adding waypoints on the runway to the beginning of a route changes no answer.
+12. Adding waypoints at most 100 m from the runway to the beginning of a route changes no answer, at any heading. One that's a millimeter farther out is flown.
 13. A refusal for a number out of range names a number that really is out of range.
 14. A home's seconds awake and asleep add up to its time in bed, and one unbroken stretch awake is exactly one awakening.
 15. Every second awake is charged to exactly one flight, which had left by then. So the flights' lost sleep adds up to the residents' time awake.

@@ -1,7 +1,7 @@
 // Moves an aircraft down its runway and up along its route.
 
 import ./plan { Aircraft, Runway }
-import ./units { Bearing, Point }
+import ./units { Point }
 
 // Meters from the map's origin, and above the runways.
 pub data Position { east: F64, north: F64, height: F64 }
@@ -180,19 +180,17 @@ fn skip_lead_in(runway: Runway, waypoints: [Point]) -> [Point] {
 // The farthest that a waypoint on the runway can be from its center line, in meters.
 const runway_margin = 100.0
 
+// Keeps rounding from pushing out a waypoint that's just at the margin. Even at the map's edge,
+// that moves one by less than a tenth of this.
+const rounding_allowance = 1e-6
+
 fn is_on_runway(runway: Runway, point: Point) -> Bool {
-  (ahead_east, ahead_north) = direction_of(runway.heading)
+  heading = F64(runway.heading).to_radians()
+  (ahead_east, ahead_north) = (heading.sin(), heading.cos())
   (east, north) = (point.east - runway.start.east, point.north - runway.start.north)
   nearest = (east * ahead_east + north * ahead_north).clamp(0.0, runway.length)
-  (east - nearest * ahead_east).hypot(north - nearest * ahead_north) <= runway_margin
-}
-
-// Returns the meters east and north in one meter along this heading. They're exact for the four
-// points of the compass, so that rounding can't push out a waypoint that's just at the margin.
-fn direction_of(heading: Bearing) -> (F64, F64) {
-  radians = F64(heading).to_radians()
-  (east, north) = (radians.sin(), radians.cos())
-  if heading % 90 == 0 { (east.round(), north.round()) } else { (east, north) }
+  distance = (east - nearest * ahead_east).hypot(north - nearest * ahead_north)
+  distance <= runway_margin + rounding_allowance
 }
 
 fn far_end(runway: Runway) -> Position {

@@ -139,7 +139,7 @@ fn model_position(plan: Plan, left: Departure, now: Int) -> (F64, F64, F64)? {
 
   runway = plan.runways[left.runway]
   var waypoints = copy plan.routes[left.route].waypoints
-  while waypoints.size > 0 and model_distance(runway, waypoints[0]) <= 100.0 {
+  while waypoints.size > 0 and model_distance(runway, waypoints[0]) <= 100.000_001 {
     _ = waypoints.remove(0)
   }
 
