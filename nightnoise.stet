@@ -128,16 +128,22 @@ export fn Night.survey(self, points: [ListeningPoint], threshold: Decibels) -> N
     }
   }
 
-  // The peak is the highest level at any point, at the first second that any point reached it.
+  // The peak is the highest level at any point. Its second is the first at which any point came
+  // within a billionth of a decibel of it.
   spec peak = result.exposure.peak
   spec peak_at = result.exposure.peak_at
   claim every point in points {
-    every t, level in @levels(point) { not level > peak and (t >= peak_at or not level >= peak) }
+    every t, level in @levels(point) {
+      not level > peak and (t >= peak_at or not level >= peak - 1e-9)
+    }
   }
 
   claim peak_at < @seconds()
-  claim (any point in points { @levels(point)[peak_at] == peak })
-    or every point in points { @levels(point)[peak_at].is_nan() }
+  claim if (any point in points { not @levels(point)[peak_at].is_nan() }) {
+    (any point in points { @levels(point)[peak_at] >= peak - 1e-9 }) and any t in 0..@seconds() {
+      any point in points { @levels(point)[t] == peak }
+    }
+  }
 
   var loudest = List.filled(@seconds(), -F64.infinity()), reports = List<PointReport>()
   for done, point in points {

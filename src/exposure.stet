@@ -5,7 +5,8 @@ import ./units { Decibels, Second }
 
 // What one listening point, or one neighborhood, went through.
 pub data Exposure {
-  // The highest level of the night in decibels, and the first second that reached it.
+  // The highest level of the night in decibels, and the first second that came within a billionth
+  // of a decibel of it.
   peak: F64,
   peak_at: Second,
   // The number of loud spells.
@@ -20,16 +21,23 @@ pub data Exposure {
 
 // True if the peak, the counts and the spells are those of these levels.
 pub spec fn Exposure.accounts_for(self, levels: [F64], threshold: F64) -> Bool {
-  @peak_at < levels.size
-    and identical(@peak, levels[@peak_at])
-    and (every level in levels { not level > @peak })
-    and (every t in 0..@peak_at { not levels[t] >= @peak })
+  is_peak(@peak, @peak_at, levels)
     and covers(@spells, levels.size)
     and (every spell in @spells { is_whole_spell(spell, levels, threshold) })
     and @events == onsets(levels, threshold, levels.size)
     and @loud_seconds == levels.count(level => level >= threshold)
     and @loud_seconds + @quiet_seconds == levels.size
     and is_longest_quiet(@longest_quiet, @spells)
+}
+
+// True if this is the highest level, and the first second that's within a billionth of a decibel
+// of it.
+pub spec fn is_peak(peak: F64, second: Int, levels: [F64]) -> Bool {
+  0 <= second < levels.size
+    and (any level in levels { identical(level, peak) })
+    and (every level in levels { not level > peak })
+    and (levels[second] >= peak - 1e-9 or (levels[second].is_nan() and peak.is_nan()))
+    and every t in 0..second { not levels[t] >= peak - 1e-9 }
 }
 
 // True if loud and quiet spells take turns through the whole night, and the counts follow from

@@ -5,6 +5,12 @@ test "a night with two events" {
   expect heard.longest_quiet == Spell { start: 3, end: 6, is_loud: false }
 }
 
+test "a peak isn't rounded, and its second is measured from it, however the levels creep up" {
+  levels = [0.0, 4e-10, 8e-10, 12e-10, 16e-10, 0.0].map(rise => 70.0 + rise)
+  heard = Exposure.of(levels, 60.0)
+  expect (heard.peak, heard.peak_at) == (levels[4], 2)
+}
+
 test "a night that's loud throughout is one event, with no quiet period" {
   heard = Exposure.of([70.0, 70.0, 70.0], 60.0)
   expect (heard.events, heard.loud_seconds, heard.quiet_seconds) == (1, 3, 0)

@@ -1,6 +1,6 @@
 // Sums up one home's night: its awakenings, the flights behind them, and the sleep in between.
 
-import ./exposure { loudest_second }
+import ./exposure { is_peak, loudest_second }
 import ./units { Second }
 
 // The seconds from `start` up to but not including `end`.
@@ -13,7 +13,8 @@ pub data Charge { flight: Size, seconds: Int }
 pub data Awakening {
   start: Second,
   end: Second,
-  // The highest indoor level in decibels, and the first second that reached it.
+  // The highest indoor level in decibels, and the first second that came within a billionth of a
+  // decibel of it.
   peak: F64,
   peak_at: Second,
   // Each flight once, in the order first charged. So the first is the one that began it.
@@ -52,9 +53,7 @@ pub spec fn Awakening.accounts_for(self, levels: [F64], charged: [Size?]) -> Boo
     and (every t in @start..@end { charged[t] is not none })
     and (@start == 0 or charged[@start - 1] is none)
     and (@end == charged.size or charged[@end] is none)
-    and identical(@peak, levels[@peak_at])
-    and (every t in @start..@end { not levels[t] > @peak })
-    and (every t in @start..@peak_at { not levels[t] >= @peak })
+    and is_peak(@peak, @peak_at - @start, levels[@start..@end])
     and is_tally(@charges, charged[@start..@end])
     and every charge in @charges {
       any t in @start..@end { charged[t] == charge.flight }

@@ -45,19 +45,21 @@ fn model_sleep(seconds: [Wakeful?], home: Home) -> Sleep {
   for run in in_bed.chunks_by(now => seconds[now] is none) {
     (start, end) = (run[0], run[run.size - 1] + 1)
     awake = run.filter_map(now => seconds[now])
-    loudest = awake.find_max_by(second => second.level) else {
+    peak = awake.map(second => second.level).max() else {
       rests.push(Stretch { start, end })
       continue
     }
 
+    near_peak =
+      awake.find_where(second => peak - second.level <= 1e-9) else panic("it's one of them")
     var flights = List<Size>()
     for second in awake { flights.push_unique(second.flight) }
 
     awakenings.push(Awakening {
       start,
       end,
-      peak: awake[loudest].level,
-      peak_at: run[loudest],
+      peak,
+      peak_at: run[near_peak],
       charges: flights.map(flight => Charge {
         flight,
         seconds: awake.count(second => second.flight == flight),
