@@ -12,7 +12,7 @@ None.
 6. A neighborhood's longest quiet period is quiet at all of its points, and there's no longer one.
 7. A valid plan is flown, and no flight waits or is grounded when the rules would let it leave.
 8. The aircraft that are heard are the ones that left, each from its own second and on its own route.
-9. A neighborhood's peak is the highest level at any of its points, at the second when it was reached.
+9. A peak is the highest level, unrounded, and its second is the first that comes within a billionth of a decibel of it. That goes for a point, an awakening, and all of a neighborhood's points together.
 10. Two reports of the same wind, such as two calms, give a flight the same route.
 11. An aircraft is heard from the start of its roll until it has both passed its last waypoint and covered 30 km, or the night ends.
 12. Adding waypoints at most 100 m from the runway to the beginning of a route changes no answer, at any heading. One that's a millimeter farther out is flown.
@@ -50,14 +50,14 @@ None.
 - A point whose background is at or above the threshold is loud all night. That's one event, for it and for its neighborhood, however many flights pass.
 - One quiet second ends an event, and one loud second is an event.
 - A neighborhood is quiet only while all of its points are. So an aircraft that's loud at one end and then, without a break, at the other is one event.
-- The quiet before the first event and after the last counts as a quiet period. Of equal peaks or quiet periods, the earliest is reported.
+- The quiet before the first event and after the last counts as a quiet period. Of equal quiet periods, the earliest is reported.
 - A home is in bed from its bedtime up to, but not including, its rising time or the night's end, whichever is first. That may be no time at all.
 - A home's indoor level is that of all the aircraft together, less its insulation. Its background plays no part, but still has to be in range.
 - A second in bed disturbs if an aircraft is under way and the indoor level is at or above the waking level. Sound outside the time in bed counts for nothing, so everyone is asleep at bedtime unless that second disturbs.
 - Levels aren't rounded before they're compared. A sound that's exactly at the waking level disturbs, but decimals that a float can't hold, such as 45.1 + 18.2 against 63.3, may fall on either side.
 - A second in bed is spent awake if it disturbs, or comes at most the settling time after one that did. All others are spent asleep.
 - A second that disturbs is charged to the flight whose own sound is loudest at the home, or among equals to the one that left first. Any other second awake is charged as the one before it was. An awakening is begun by the flight that's charged with its first second.
-- An awakening lists each flight that's charged in it once, in the order first charged. Of its equal levels, or of a home's equal sleeps, the earliest is reported.
+- An awakening lists each flight that's charged in it once, in the order first charged. Of a home's equal sleeps, the earliest is reported.
 - An awakening or a sleep ends as a spell does: its `end` is the first second that's not in it.
 - A list of homes names just the flights that are charged with something. Most wakings come first, then most lost sleep, and then the flight that left first. A home that's listed twice counts twice.
 - A home whose rising time isn't later than its bedtime is refused, and so is a list of no homes.

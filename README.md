@@ -83,6 +83,8 @@ dist/example
 
 A second is loud if its level is at or above the threshold. A bad plan, or a number that's out of range, throws `nightnoise::Error`. Its message says where the number is, with positions counted from 0, as in `wind report 1: direction is 370, but its range is 0 to 360`. dist/c/nightnoise.h describes each field and its range, in the struct whose name doesn't end in `Input`. A night may last up to 24 hours, and threads may share one. A point takes about 0.5 ms in the sample town, and 8 ms for a full day of heavy traffic.
 
+A `peak` is the highest level, unrounded. Its `peak_at` is the first second within a billionth of a decibel of that, so of two equal flyovers you get the earlier, and the level at that second may not be exactly the peak.
+
 A noise table's levels may stay equal from row to row, but not rise. One that does is refused, as in `aircraft 0: noise row 2 is louder than the row before it`. The mistake may be in either of those rows, and one that leaves the levels in order isn't noticed.
 
 Keep the threshold above every point's background. A point whose background is at or above it is loud all night, so that point and its whole neighborhood get one event and no quiet period, however many flights pass.
@@ -148,7 +150,7 @@ A flight whose roll begins during a shift takes that runway, whatever the ranks 
 
 ## What's proved
 
-The rules for sound and sleep take one aircraft's path and loudness as given. Those are only tested, as are the other things in the next section. Two levels only count as equal if they match to the last bit, so of two flyovers that are alike, rounding may make the later one the peak.
+The rules for sound and sleep take one aircraft's path and loudness as given. Those are only tested, as are the other things in the next section.
 
 Of the input:
 
@@ -177,14 +179,14 @@ Of the sound:
 - At each second, a point's level comes from the background's energy plus that of every aircraft that's under way, as heard at that point's place and height.
 - An aircraft is under way from the start of its roll until it has both passed its last waypoint and covered 30 km, or the night ends, and no longer.
 - Adding waypoints on the runway to the beginning of a route leaves its aircraft in just the same places at the same seconds.
-- Given a point's levels, each unbroken loud spell is exactly one event, loud and quiet seconds add up to the whole night, the peak is the highest level, and no quiet stretch is longer than the one that's reported. Of equal peaks or quiet periods, the earliest is reported.
-- A neighborhood is loud exactly when one of its points is, and its events, seconds and longest quiet period follow the same rules. Its peak is the highest level at any of its points, at the first second that one reached it.
+- Given a point's levels, each unbroken loud spell is exactly one event, loud and quiet seconds add up to the whole night, the peak is the highest level, and no quiet stretch is longer than the one that's reported. The peak's second is the first within a billionth of a decibel of it. Of equal quiet periods, the earliest is reported.
+- A neighborhood is loud exactly when one of its points is, and its events, seconds and longest quiet period follow the same rules. Its peak is the highest level at any of its points, and its second is the first at which one came within a billionth of a decibel of that.
 
 Of sleep:
 
 - At each second, a home hears the energy of every aircraft that's under way. The flight that's named as the loudest really is the loudest of those, and among equals it's the one that left first. Turning the energy into an indoor level is only tested.
 - Given its indoor levels, a home is awake at just the seconds in bed that disturb, or that come at most the settling time after one that did. Its seconds awake and asleep add up to its time in bed.
-- Each unbroken stretch awake is exactly one awakening, with its highest level, and they're listed in order. No sleep is longer than the one that's reported. Of equal levels or sleeps, the earliest is reported.
+- Each unbroken stretch awake is exactly one awakening, and they're listed in order. Each has its highest level, and its first second within a billionth of a decibel of that. No sleep is longer than the one that's reported. Of equal sleeps, the earliest is reported.
 - Every second awake is charged to exactly one flight, which had left by then: the loudest if the second disturbs, and otherwise that of the second before. An awakening lists each of its flights once, with its seconds, in the order first charged.
 - In a list, each home gets the answer that it would alone, and the residents of each home that woke are counted once. Just the flights that are charged with anything are listed, each once, with the right totals and in the right order. Their lost sleep adds up to the residents' time awake.
 

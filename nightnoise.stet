@@ -140,9 +140,8 @@ export fn Night.survey(self, points: [ListeningPoint], threshold: Decibels) -> N
 
   claim peak_at < @seconds()
   claim if (any point in points { not @levels(point)[peak_at].is_nan() }) {
-    (any point in points { @levels(point)[peak_at] >= peak - 1e-9 }) and any t in 0..@seconds() {
-      any point in points { @levels(point)[t] == peak }
-    }
+    (any point in points { @levels(point)[peak_at] >= peak - 1e-9 })
+      and any point in points { @levels(point).has(peak) }
   }
 
   var loudest = List.filled(@seconds(), -F64.infinity()), reports = List<PointReport>()
@@ -165,7 +164,14 @@ export fn Night.survey(self, points: [ListeningPoint], threshold: Decibels) -> N
     keep_louder(edit loudest, levels)
   }
 
-  NeighborhoodReport { exposure: Exposure.of(loudest, threshold), points: reports }
+  together = Exposure.of(loudest, threshold)
+
+  // The peak itself may come later than the second that's given for it.
+  spec highest_at = loudest.find_where(level => level == together.peak) else 0
+  prove loudest[highest_at] == together.peak
+  prove together.peak == -F64.infinity()
+    or any point in points { @levels(point)[highest_at] == together.peak }
+  NeighborhoodReport { exposure: together, points: reports }
 }
 
 fn keep_louder(edit loudest: [F64], levels: [F64]) {

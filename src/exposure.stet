@@ -1,5 +1,6 @@
 // Sums up a night's sound levels the way a sleeper would: how loud, how often, and how long a rest.
 
+import ./sound { reaches }
 import ./spells { Spell, covers, is_whole_spell, onsets, split }
 import ./units { Decibels, Second }
 
@@ -68,11 +69,11 @@ pub fn Exposure.of(levels: [F64], threshold: Decibels) -> Exposure {
   claim result.is_whole_night(levels.size)
 
   all = split(levels, threshold)
-  peak_at = loudest_second(levels)
+  (peak, peak_at) = find_peak(levels)
   proof covers_in_order(all, levels.size)
   proof seconds_add_up(all, levels, threshold, levels.size)
   Exposure {
-    peak: levels[peak_at],
+    peak,
     peak_at,
     events: all.count(spell => spell.is_loud),
     loud_seconds: all.sum(spell => if spell.is_loud { spell.seconds() } else { 0 }),
@@ -82,17 +83,18 @@ pub fn Exposure.of(levels: [F64], threshold: Decibels) -> Exposure {
   }
 }
 
-pub fn loudest_second(levels: [F64]) -> Second {
+// Returns the highest level, and the first second that reaches it.
+pub fn find_peak(levels: [F64]) -> (F64, Second) {
   require not levels.is_empty()
-  claim result < levels.size and every level in levels { not level > levels[result] }
-  claim every t in 0..result { not levels[t] >= levels[result] }
+  claim is_peak(result.0, result.1, levels)
 
   var loudest = 0
   for second, level in levels {
     if level > levels[loudest] { loudest = second }
   }
 
-  loudest
+  peak = levels[loudest]
+  (peak, levels[..loudest].find_where(level => reaches(level, peak)) else loudest)
 }
 
 fn longest_quiet(among: [Spell]) -> Spell? {

@@ -1,6 +1,6 @@
 // Sums up one home's night: its awakenings, the flights behind them, and the sleep in between.
 
-import ./exposure { is_peak, loudest_second }
+import ./exposure { find_peak, is_peak }
 import ./units { Second }
 
 // The seconds from `start` up to but not including `end`.
@@ -135,9 +135,9 @@ pub fn Sleep.of(bedtime: Second, levels: [F64], charged: [Size?]) -> Sleep {
       }
     } else {
       awake_seconds += end - start
-      peak_at = start + loudest_second(levels[start..end])
+      (peak, elapsed) = find_peak(levels[start..end])
       charges = tally(charged[start..end])
-      awakenings.push(Awakening { start, end, peak: levels[peak_at], peak_at, charges })
+      awakenings.push(Awakening { start, end, peak, peak_at: start + elapsed, charges })
     }
 
     start = end

@@ -7,6 +7,10 @@ pub fn energy_of(level: F64) -> F64 { F64(10).pow(level / 10.0) }
 
 pub fn level_of(energy: F64) -> F64 { 10.0 * energy.log10() }
 
+// True if a level is at most a billionth of a decibel below the mark, as rounding can leave one
+// that should be equal to it.
+pub fn reaches(level: F64, mark: F64) -> Bool { level >= mark - 1e-9 }
+
 // The steady level that has the same energy as these, which is known as Leq.
 pub fn average_level(levels: [F64]) -> F64 {
   require not levels.is_empty()
