@@ -7,7 +7,7 @@ import /src/samples { couple, jets_at, point, wind_from }
 import /src/sky { ListeningPoint }
 import /src/sleep { Sleep }
 import /src/sound { NoiseRow }
-import /src/units { Coordinate }
+import /src/units { Coordinate, Decibels }
 
 // Each awakening's first and last second, and its flights with their seconds.
 fn awakenings(sleep: Sleep) -> List<Text> {
@@ -70,6 +70,19 @@ test "of two equally loud flights, the one that left first is charged" {
 test "two flights together can wake a home that neither would" {
   home = Home { ..couple, insulation: 25.0, waking_level: 47.0 }
   expect awakenings(two_equally_loud().sleep(home)) == ["690 to 1691: flight 0 for 1002"]
+}
+
+// One flight that has this level everywhere, and leaves at second 600.
+fn steady_at(level: Decibels) -> Night {
+  var plan = jets_at([600])
+  plan.aircraft[0].noise = [NoiseRow { distance: 100_000.0, level }]
+  Night.fly(plan)
+}
+
+test "a sound that's exactly at the waking level wakes, and one a millionth below doesn't" {
+  (night, home) = (steady_at(55.3), Home { ..couple, insulation: 10.1, waking_level: 45.2 })
+  expect awakenings(night.sleep(home)) == ["600 to 1691: flight 0 for 1092"]
+  expect night.sleep(Home { ..home, waking_level: 45.200_001 }).awakenings.is_empty()
 }
 
 test "an awakening is cut to the time in bed" {
