@@ -38,7 +38,9 @@ spec fn Home.is_in_bed(self, night_seconds: Int, now: Int) -> Bool {
 }
 
 spec fn Home.is_disturbed(self, levels: [F64], loudest: Loudest, now: Int) -> Bool {
-  @is_in_bed(levels.size, now) and loudest.at(now) is not none and levels[now] >= @waking_level
+  @is_in_bed(levels.size, now)
+    and loudest.at(now) is not none
+    and levels[now] >= @waking_level - 1e-9
 }
 
 spec fn Home.is_awake(self, levels: [F64], loudest: Loudest, now: Int) -> Bool {

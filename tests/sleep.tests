@@ -85,6 +85,21 @@ test "a sound that's exactly at the waking level wakes, and one a millionth belo
   expect night.sleep(Home { ..home, waking_level: 45.200_001 }).awakenings.is_empty()
 }
 
+type Hundredths = Int where 0 <= it <= 20_000
+
+test "any level wakes if it's up to a billionth of a decibel short, and not if it's more" (
+  one: Hundredths,
+  other: Hundredths,
+) {
+  (outdoors, insulation) = (max(one, other), min(one, other))
+  night = steady_at(F64(outdoors) / 100.0)
+  for (shortfall, wakings) in [(0.0, 1), (0.99e-9, 1), (1.01e-9, 0)] {
+    waking_level = Decibels.of(F64(outdoors - insulation) / 100.0 + shortfall) else continue
+    home = Home { ..couple, insulation: F64(insulation) / 100.0, waking_level }
+    expect night.sleep(home).awakenings.size == wakings
+  }
+}
+
 test "an awakening is cut to the time in bed" {
   sleep = Night.fly(jets_at([600])).sleep(Home { ..couple, bedtime: 700, rising_time: 1000 })
   expect awakenings(sleep) == ["700 to 999: flight 0 for 300"]

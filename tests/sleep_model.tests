@@ -24,7 +24,7 @@ fn model_seconds(plan: Plan, departures: [Departure], home: Home) -> List<Wakefu
     for energies in alone { together += energies[now] }
 
     level = 10.0 * together.log10() - home.insulation
-    if now >= home.bedtime and level >= home.waking_level {
+    if now >= home.bedtime and home.waking_level - level <= 1e-9 {
       loudest = alone.find_max_by(energies => energies[now]) else panic("the sky is empty")
       seconds.push(Wakeful { flight: departures[loudest].flight, level })
       disturbed.push(now)
