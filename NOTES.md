@@ -53,8 +53,8 @@ None.
 - The quiet before the first event and after the last counts as a quiet period. Of equal quiet periods, the earliest is reported.
 - A home is in bed from its bedtime up to, but not including, its rising time or the night's end, whichever is first. That may be no time at all.
 - A home's indoor level is that of all the aircraft together, less its insulation. Its background plays no part, but still has to be in range.
-- A second in bed disturbs if an aircraft is under way and the indoor level is at or above the waking level. Sound outside the time in bed counts for nothing, so everyone is asleep at bedtime unless that second disturbs.
-- Levels aren't rounded before they're compared. A sound that's exactly at the waking level disturbs, but decimals that a float can't hold, such as 45.1 + 18.2 against 63.3, may fall on either side.
+- A second in bed disturbs if an aircraft is under way and the indoor level reaches the waking level, or is at most a billionth of a decibel below it. Sound outside the time in bed counts for nothing, so everyone is asleep at bedtime unless that second disturbs.
+- That billionth is only allowed for waking and for a peak's second. Whether a second is loud outdoors, and which flight is the loudest, are judged to the last bit.
 - A second in bed is spent awake if it disturbs, or comes at most the settling time after one that did. All others are spent asleep.
 - A second that disturbs is charged to the flight whose own sound is loudest at the home, or among equals to the one that left first. Any other second awake is charged as the one before it was. An awakening is begun by the flight that's charged with its first second.
 - An awakening lists each flight that's charged in it once, in the order first charged. Of a home's equal sleeps, the earliest is reported.

@@ -123,7 +123,7 @@ Add this to the end of the example's `main`:
   }
 ```
 
-A second in bed disturbs if the aircraft together, less the insulation, are at or above the waking level. The background plays no part. The home is awake for that second and the settling time after it, and one unbroken stretch awake is one awakening. As with a spell, its `end` is the first second that's not in it.
+A second in bed disturbs if the aircraft together, less the insulation, reach the waking level. A level that's at most a billionth of a decibel below it counts as reaching it. The background plays no part. The home is awake for that second and the settling time after it, and one unbroken stretch awake is one awakening. As with a spell, its `end` is the first second that's not in it.
 
 A second that disturbs is charged to the loudest flight, and so is the settling that follows. Flights are named by their position in the plan. A flight's `wakings` are residents times the awakenings that it began, and its `lost_sleep` is residents times the seconds that it's charged with. These share out the blame, and aren't what moving the flight would save, since the next one may then wake the same homes. To find that out, fly the changed plan.
 
@@ -185,7 +185,7 @@ Of the sound:
 Of sleep:
 
 - At each second, a home hears the energy of every aircraft that's under way. The flight that's named as the loudest really is the loudest of those, and among equals it's the one that left first. Turning the energy into an indoor level is only tested.
-- Given its indoor levels, a home is awake at just the seconds in bed that disturb, or that come at most the settling time after one that did. Its seconds awake and asleep add up to its time in bed.
+- Given its indoor levels, a home is awake at just the seconds in bed that disturb, or that come at most the settling time after one that did. A second disturbs if an aircraft is under way, and the level is no more than a billionth of a decibel below the waking level. The home's seconds awake and asleep add up to its time in bed.
 - Each unbroken stretch awake is exactly one awakening, and they're listed in order. Each has its highest level, and its first second within a billionth of a decibel of that. No sleep is longer than the one that's reported. Of equal sleeps, the earliest is reported.
 - Every second awake is charged to exactly one flight, which had left by then: the loudest if the second disturbs, and otherwise that of the second before. An awakening lists each of its flights once, with its seconds, in the order first charged.
 - In a list, each home gets the answer that it would alone, and the residents of each home that woke are counted once. Just the flights that are charged with anything are listed, each once, with the right totals and in the right order. Their lost sleep adds up to the residents' time awake.
@@ -196,7 +196,7 @@ Given enough memory, checking the input always finishes without a crash. Once th
 
 - One aircraft's path and loudness: its roll, climb and turns, the length of its route and how far it has gone, which waypoints are on its runway, the direction that it flies on in, its distance from a point, and reading its noise table. These are compared with worked examples, and at random airports with a separate model, to within 1e-9 dB. One flight is followed for a whole day. The 100 m limit is tried from both sides, all around random runways, at every heading.
 - The formula for an average, in the same way. It's proved to be given that point's levels.
-- The formula for an indoor level, in the same way, as part of comparing homes and their flights with a slow model. A sound that's just at the waking level is tried for every whole number of decibels.
+- The formula for an indoor level, in the same way, as part of comparing homes and their flights with a slow model. A sound that's just at the waking level is tried for every whole number of decibels, and for random hundredths.
 - That rounding stays small, and that no level is NaN, or outdoors is below the background. The proofs would count a NaN as quiet.
 - The words of a refusal, and which fault it names. Every number that has a range is tried from C++ at each end of it and beyond, for its name, its positions and its range.
 - That a plan with no shifts gets the same answers as before there were rotas. It's proved to follow the same rules, and the office's report is compared line by line.

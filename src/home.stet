@@ -3,7 +3,7 @@
 import ./climb { Position }
 import ./loudest { Loudest }
 import ./sky { ListeningPoint }
-import ./sound { energy_of, level_of }
+import ./sound { energy_of, level_of, reaches }
 import ./units { Decibels, Residents, UpToADay }
 
 // A listening point whose residents sleep and wake together.
@@ -13,7 +13,7 @@ pub data Home {
   residents: Residents,
   // How much quieter the aircraft are indoors.
   insulation: Decibels,
-  // The lowest indoor level that disturbs.
+  // The indoor level that disturbs. One that's up to a billionth of a decibel lower counts too.
   waking_level: Decibels,
   // How many seconds the residents stay awake after one that disturbs.
   settling_time: UpToADay,
@@ -26,8 +26,7 @@ pub data Home {
 pub fn Home.ear(self) -> Position { Position.over(@point.place, @point.height) }
 
 // Returns the levels indoors, when the aircraft together have these energies outside. They're
-// counted from the waking level, so that rounding can't take a sound that's just at that level
-// below it.
+// counted from the waking level, so one that's just at it in whole decibels comes out exact.
 pub fn Home.indoor_levels(self, energies: [F64]) -> List<F64> {
   enough_to_wake = energy_of(@waking_level + @insulation)
   energies.map(energy => @waking_level + level_of(energy / enough_to_wake))
@@ -81,7 +80,7 @@ pub fn Home.charged_flights(self, levels: [F64], loudest: Loudest) -> List<Size?
         and blamed == loudest.at(awake_until - @settling_time)?.flight)
     invariant if blamed is not none and now <= awake_until { charged[now - 1] == blamed }
 
-    if now >= @bedtime and levels[now] >= @waking_level and loudest.at(now) is some(source) {
+    if now >= @bedtime and reaches(levels[now], @waking_level) and loudest.at(now) is some(source) {
       blamed = source.flight
       awake_until = now + @settling_time
     }
