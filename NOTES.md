@@ -22,6 +22,7 @@ None.
 16. A plan with no shifts gets just the answers that it did before there were rotas.
 17. Cutting a shift into two that touch, with the same runway, changes no answer.
 18. No plan is flown in which an aircraft gets louder with distance.
+19. The caller is given the grounded flights in scheduled order, with ties in the plan's order.
 
 ## Other rules
 - A tailwind exactly at the limit is allowed.
@@ -38,7 +39,6 @@ None.
 - A number that's out of range, or NaN, is refused with its field's name, the position of each item that it's in, its value and its range. Of several faults, any one may be named.
 - Shifts are listed in order of time, and may touch or leave gaps. One is refused, with its position, if it doesn't end later than it starts, starts before the one before it ends, or has a runway that isn't in the plan. That goes for shifts after the night's end too. A shift's runway needn't have any route.
 - A route's or a shift's `runway` and a flight's `aircraft` have the range 0 to 2^56. One that's in that range but past the end of the plan's list is refused as not being in the plan.
-- Grounded flights are listed in scheduled order.
 - The sky is empty when the night begins, and sound after its end isn't counted.
 - The wind only chooses runways. It doesn't bend a track, change a climb or carry sound.
 - A route that's given no waypoints is refused, but one whose waypoints are all skipped is flown straight on from the runway.

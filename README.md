@@ -168,7 +168,7 @@ Of the departures:
 - No departure has more tailwind than the limit, by the wind report in force as its roll begins, and that's the tailwind it reports. A wind from straight behind counts in full, one from ahead or abeam not at all, and an oblique one by the cosine of its angle, to within 1e-11 knots.
 - Each departure takes a runway that's within the limit, is long enough and has a route to its destination. If one of those is on shift as its roll begins, it takes that. Otherwise, and always in a plan with no shifts, it takes the one of lowest rank. Among equals it takes the one most nearly into the wind, and then the route that's listed first. The direction that's given for a wind of 0 knots makes no difference.
 - No flight leaves before its time, after the night, or too soon behind the one ahead. Each is listed exactly once, as departed or as grounded.
-- The grounded flights are put in scheduled order. That `grounded()` hands them over in that order is neither proved nor tested.
+- `grounded()` gives its flights in scheduled order, with ties in the plan's order. That the C++ header keeps that order is only tested, on random schedules of up to 100,000 flights.
 - Flights leave in scheduled order, each at the first second that these rules allow. One is only overtaken while the wind leaves it no runway.
 - Flights are only grounded when these rules let no more leave before morning. A flight never takes a second-best runway to leave sooner, so waiting for a change of runway can ground it.
 - Cutting a shift into two that touch, with the same runway, changes no answer, whether of departures, sound or sleep.

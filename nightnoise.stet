@@ -26,6 +26,7 @@ export fn Night.fly(plan: Plan) -> Night fails BadPlan {
     result.seconds() == plan.seconds
       and tower.keeps_rules(plan, result.departures())
       and tower.lists_each_once(plan, result.departures(), result.grounded())
+      and tower.is_in_order(plan, result.grounded())
       and tower.is_prompt(plan, result.departures())
       and tower.is_complete(plan, result.departures())
       and result.sky.carries(plan, result.departures())
@@ -66,7 +67,8 @@ export fn Night.seconds(self) -> Int { @sky.seconds }
 // The flights that left, in order of time.
 export fn Night.departures(self) -> [Departure] { @timetable.departures }
 
-// The positions in the plan of the flights that hadn't left when the night ended.
+// The positions in the plan of the flights that hadn't left when the night ended. They're in
+// scheduled order, with ties in the plan's order.
 export fn Night.grounded(self) -> [Size] { @timetable.grounded }
 
 // Returns the level in decibels at each second of the night.

@@ -1,6 +1,6 @@
 import ./src/plan { Aircraft, Route, Runway }
 import ./src/sound { NoiseRow }
-import ./src/samples { calm_plan, flight_at, heavy, island, jet, point, wind_from }
+import ./src/samples { calm_plan, flight_at, heavy, island, jet, jets_at, point, wind_from }
 import ./src/units { Coordinate, Point }
 
 fn home_at(east: Coordinate) -> ListeningPoint {
@@ -63,6 +63,12 @@ test "a grounded flight is listed, and makes no sound" {
   report = night.listen(home_at(0.0), 31.0)
   expect (report.average.round_to(6), report.exposure.peak) == (30.0, 30.0)
   expect report.exposure.longest_quiet.map(rest => rest.seconds()) == 3600
+}
+
+test "grounded flights are handed over in scheduled order, with ties in the plan's order" {
+  winds = [wind_from(270, 20.0)]
+  expect Night.fly(Plan { ..jets_at([900, 600]), winds }).grounded() == [1, 0]
+  expect Night.fly(Plan { ..jets_at([900, 600, 4000, 600]), winds }).grounded() == [1, 3, 0, 2]
 }
 
 test "a background at the threshold makes the whole night one event" (background: Decibels) {

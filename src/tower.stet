@@ -81,6 +81,13 @@ pub spec fn lists_each_once(plan: Plan, departures: [Departure], grounded: [Size
     }
 }
 
+// True if the flights are in scheduled order, with ties in the plan's order.
+pub spec fn is_in_order(plan: Plan, queue: [Size]) -> Bool {
+  every j in 0..queue.size {
+    every i in 0..j { is_ahead(plan, queue[i], queue[j]) }
+  }
+}
+
 // True if one flight is ahead of the other in the queue.
 spec fn is_ahead(plan: Plan, one: Int, other: Int) -> Bool {
   first = plan.flights.get(one) else return false

@@ -1,6 +1,8 @@
 // Tests the built library as C++ sees it.
 
+#include <algorithm>
 #include <cmath>
+#include <random>
 #include <thread>
 
 #include "check.hpp"
@@ -72,6 +74,39 @@ void departures_are_spaced() {
   const auto left = Night(plan).departures();
   CHECK(left.size() == 3 && left[1].runway == eastward && left[2].runway == westward);
   CHECK(left[0].second == 1900 && left[1].second == 1960 && left[2].second == 2060);
+}
+
+void grounded_flights_come_in_scheduled_order() {
+  Plan plan = turning_wind();
+  plan.winds = {{.since = 0, .direction = 270, .speed = 20}};
+  plan.flights = {{900, 0, island}, {600, 0, island}};
+  CHECK(Night(plan).grounded() == std::vector<int64_t>{1, 0});
+  plan.flights.insert(plan.flights.end(), {{4000, 0, island}, {600, 0, island}});
+  CHECK(Night(plan).grounded() == std::vector<int64_t>{1, 3, 0, 2});
+}
+
+// The wind, the queue and the night's end each ground some of these, and many are due together.
+void check_grounded_order(int64_t flight_count) {
+  std::mt19937 random(flight_count);
+  Plan plan = turning_wind();
+  plan.flights.clear();
+  std::vector<int64_t> expected;
+  for (int64_t flight = 0; flight < flight_count; flight++) {
+    const int64_t scheduled = random() % 50 * 100;
+    plan.flights.push_back({scheduled, 0, random() % 2 ? city : island});
+    expected.push_back(flight);
+  }
+
+  const Night night(plan);
+  for (const Departure &left : night.departures()) std::erase(expected, left.flight);
+  std::ranges::stable_sort(expected, {}, [&](int64_t at) { return plan.flights[at].scheduled; });
+  CHECK(night.grounded() == expected);
+}
+
+// The proof of their order doesn't reach nightnoise.hpp.
+void any_number_of_grounded_flights_keep_their_order() {
+  for (int64_t count = 0; count <= 300; count++) check_grounded_order(count);
+  check_grounded_order(100000);
 }
 
 void a_point_hears_its_flyover() {
@@ -214,6 +249,8 @@ int main() {
   an_oblique_wind_can_close_a_runway();
   a_shift_overrides_the_ranks_but_not_the_wind();
   departures_are_spaced();
+  grounded_flights_come_in_scheduled_order();
+  any_number_of_grounded_flights_keep_their_order();
   a_point_hears_its_flyover();
   a_neighborhood_peaks_on_its_hill();
   a_neighborhood_rests_between_its_events();

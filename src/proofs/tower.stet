@@ -3,12 +3,6 @@
 
 part of tower
 
-spec fn is_in_order(plan: Plan, queue: [Size]) -> Bool {
-  every j in 0..queue.size {
-    every i in 0..j { is_ahead(plan, queue[i], queue[j]) }
-  }
-}
-
 spec fn are_held(plan: Plan, flights: [Size], wind: Wind) -> Bool {
   every index in flights {
     plan.flights.get(index) is some(flight) and routing.is_held(plan, flight, wind)
