@@ -89,9 +89,13 @@ A noise table's levels may stay equal from row to row, but not rise. One that do
 
 Keep the threshold above every point's background. A point whose background is at or above it is loud all night, so that point and its whole neighborhood get one event and no quiet period, however many flights pass.
 
-A route goes down the whole runway, and then through its waypoints. Those at its beginning that are on the runway are skipped, which means those at most 100 m from the nearest point of its center line, at any heading. To allow for rounding, one up to about a thousandth of a millimeter farther out is skipped too, but never one that's a millimeter farther. From the first that isn't skipped, all are flown, even if they come back over the runway. So the aircraft does turn back for one that's beside the runway and more than 100 m out.
+A route goes down the whole runway, and then through its waypoints. Those at its beginning that are on the runway are skipped, which means those at most 100 m from the nearest point of its center line, at any heading. To allow for rounding, one up to about a thousandth of a millimeter farther out is skipped too, but never one that's a millimeter farther. From the first that isn't skipped, all are flown, even if they come back over the runway. So the aircraft does turn back for one that's beside the runway and more than 100 m out. And a line mustn't begin on a taxiway more than 100 m behind the runway, or the aircraft doubles back to it.
 
-An aircraft that passes its last waypoint before it has covered 30 km over the ground, counted from the start of its roll, flies straight on until it has. It keeps its speed, its rate of climb and the direction of the last leg that has any length, which may be the runway. A route of 30 km or more ends at its last waypoint, so draw it past any home that's farther out. Time and memory grow with a route's length. With 1,200 flights on routes of 1,000 km, a point takes nearly a second.
+An aircraft that passes its last waypoint before it has covered 30 km over the ground, counted from the start of its roll, flies straight on until it has. It keeps its speed, its rate of climb and the direction of the last leg that has any length, which may be the runway. So a stray last point, even a centimeter from the one before, steers the rest of a short route. A route of 30 km or more ends at its last waypoint, even if the aircraft is still heard, so draw it past any home that's farther out. Time and memory grow with a route's length. With 1,200 flights on routes of 1,000 km, a point takes nearly a second.
+
+Flying a plan is slow if the wind holds many flights through many wind reports, and flights that are scheduled after the night count too. A report for every second, or a year's schedule, can then take half a minute. So give just the night's flights, and a report a minute at most.
+
+A call that runs out of memory throws `std::bad_alloc`, and the memory that it had taken is lost. Later calls may then run out too, until the program is restarted.
 
 ## Ask who is woken
 
@@ -146,7 +150,7 @@ A shift runs from its `start` up to, but not including, its `end`. Both are 0 to
 
 A flight whose roll begins during a shift takes that runway, whatever the ranks say. If the runway has too much tailwind, is too short or has no route for the flight, the ranks decide among the others, as they do outside the shifts. So both flights above take runway 1: the first for its shift, and the second because the wind has closed runway 0.
 
-`runway_change_spacing` still applies, so a rota can delay flights, and near morning it can ground them. A flight waits for the runway on shift even if the one in use is clear, and chooses again if the shift ends first.
+`runway_change_spacing` still applies, so a rota can delay flights, and near morning it can ground them. A flight waits for the runway on shift even if the one in use is clear, and chooses again if the shift ends first. So compare `grounded()` too when you compare rotas, since one may look quieter just because it lost a flight. A shift whose runway has no route is accepted, and moves no flights.
 
 ## What's proved
 
@@ -195,6 +199,7 @@ Given enough memory, checking the input always finishes without a crash. Once th
 ## What's only tested
 
 - One aircraft's path and loudness: its roll, climb and turns, the length of its route and how far it has gone, which waypoints are on its runway, the direction that it flies on in, its distance from a point, and reading its noise table. These are compared with worked examples, and at random airports with a separate model, to within 1e-9 dB. One flight is followed for a whole day. The 100 m limit is tried from both sides, all around random runways, at every heading.
+- That an aircraft gets no louder with distance between its table's rows, or beyond them. It's proved of the rows themselves.
 - The formula for an average, in the same way. It's proved to be given that point's levels.
 - The formula for an indoor level, in the same way, as part of comparing homes and their flights with a slow model. A sound that's just at the waking level is tried for every whole number of decibels, and for random hundredths.
 - That rounding stays small, and that no level is NaN, or outdoors is below the background. The proofs would count a NaN as quiet.
