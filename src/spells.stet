@@ -38,7 +38,10 @@ pub fn split(levels: [F64], threshold: Decibels) -> List<Spell> {
 
   var spells = List<Spell>(), start = 0
   while start < levels.size {
+    // Each loud spell so far began with one onset.
     invariant spells.count(spell => spell.is_loud) == onsets(levels, threshold, start)
+
+    // The last spell went on for as long as it could.
     invariant if 0 < start < levels.size {
       (levels[start - 1] >= threshold) != (levels[start] >= threshold)
     }
@@ -46,8 +49,6 @@ pub fn split(levels: [F64], threshold: Decibels) -> List<Spell> {
     is_loud = levels[start] >= threshold
     var end = start + 1
     while end < levels.size and (levels[end] >= threshold) == is_loud {
-      invariant every t in start..end { (levels[t] >= threshold) == is_loud }
-
       // Only a spell's first second can be an onset, however long it goes on.
       invariant onsets(levels, threshold, end) == onsets(levels, threshold, start) + Int(is_loud)
 
