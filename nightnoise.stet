@@ -40,11 +40,18 @@ export fn Night.fly(plan: Plan) -> Night fails BadPlan {
   plan.validate()
   timetable = tower.sequence(plan)
   prove every left in timetable.departures {
-    timetable.departures.count(each => each.flight == left.flight) >= 1
+    timetable.departures.count(each => each.flight == left.flight) == 1
+  } by {
+    leaves_at_most_once(plan, timetable, left.flight)
   }
 
-  prove toll.leave_once(timetable.departures)
   Night { sky: Sky(plan, timetable.departures), timetable }
+}
+
+proof fn leaves_at_most_once(plan: Plan, timetable: Timetable, flight: Size) {
+  require tower.lists_each_once(plan, timetable.departures, timetable.grounded)
+  require flight < plan.flights.size
+  claim timetable.departures.count(each => each.flight == flight) <= 1
 }
 
 // Cutting a shift into two that touch, with the same runway, gives the very same night, and so the
