@@ -74,7 +74,7 @@ pub fn Plan.serves(self, route: Route, flight: Flight) -> Bool {
 }
 
 // Why a plan can't be flown. A number is the position of the wind report, the aircraft, the route,
-// the flight or the shift that's at fault, and a second is that of a row in its noise table.
+// the flight or the shift that's at fault. A louder noise row has its aircraft's, and then its own.
 pub type BadPlan =
   | no_wind_at_start
   | wind_out_of_order(Size)
