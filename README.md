@@ -2,7 +2,7 @@
 
 A library for C++ that flies a night's departures over a town, and reports how often each neighborhood is disturbed. You supply runways, routes, aircraft noise tables, a schedule, the wind and any rota of runways. It chooses runways, spaces the departures, climbs each aircraft along its route and adds up the sound at your listening points. You get peaks, averages, loud events and the quiet periods between them, and you can ask how often homes are woken and by which flights.
 
-It's a simple model for comparing one night's plan with another, and not a certified noise calculation. NOTES.md has its assumptions.
+It's a simple model for comparing one night's plan with another, and not a certified noise calculation. NOTES.md has the assumptions that aren't given here.
 
 ## Build it
 

@@ -126,7 +126,7 @@ test "levels agree with a formula for each aircraft" (
 }
 
 // Where a flight is, as meters east, north and up, or none if it isn't under way. This and
-// `model_level` follow NOTES.md, and must share no code with the library.
+// `model_level` follow README.md and NOTES.md, and must share no code with the library.
 fn model_position(plan: Plan, left: Departure, now: Int) -> (F64, F64, F64)? {
   if now < left.second { return none }
 

@@ -1,6 +1,6 @@
 // Compares the sleep of random homes at random airports with a slow model. The model follows
-// NOTES.md a second at a time, and only takes from the library when each flight left and how loud
-// it is by itself, which have tests of their own.
+// README.md and NOTES.md a second at a time, and only takes from the library when each flight left
+// and how loud it is by itself, which have tests of their own.
 
 import random
 import ../nightnoise { Night }
