@@ -106,13 +106,14 @@ pub fn jets_in_turns(scheduled: [Second]) -> Plan {
   night
 }
 
-pub fn home_at(east: Coordinate, north: Coordinate) -> ListeningPoint {
+// At the height of an upstairs window, in a quiet street.
+pub fn listener_at(east: Coordinate, north: Coordinate) -> ListeningPoint {
   ListeningPoint { place: point(east, north), height: 4.0, background: 32.0 }
 }
 
 // Two people who are in bed for the first hour, under the way east.
 pub const couple = Home {
-  point: home_at(6000.0, 0.0),
+  point: listener_at(6000.0, 0.0),
   residents: 2,
   insulation: 15.0,
   waking_level: 45.0,

@@ -199,35 +199,35 @@ test "a flight that lasts for minutes, hours or all day is heard to its end" {
   expect_as_modeled(night, 0)
 }
 
-// Compares the library with the model, at a home that the seed chooses.
+// Compares the library with the model, at a listening point that the seed chooses.
 fn expect_as_modeled(night: Plan, seed: u32) {
   departures = tower.sequence(night).departures
 
   var rng = random.new(seed)
   place = random_point(edit rng)
-  home = ListeningPoint {
+  listener = ListeningPoint {
     place,
     height: 600.0 * rng.float() - 300.0,
     background: 50.0 * rng.float(),
   }
 
   sky = Sky(night, departures)
-  levels = sky.levels(home)
-  heard = sky.overflights(Position.over(place, home.height))
+  levels = sky.levels(listener)
+  heard = sky.overflights(Position.over(place, listener.height))
 
   var all_night = 0.0
   for now in 0..night.seconds {
-    var energy = F64(10).pow(home.background / 10.0), own_levels = List<(Size, F64)>()
+    var energy = F64(10).pow(listener.background / 10.0), own_levels = List<(Size, F64)>()
     for left in departures {
       (east, north, up) = model_position(night, left, now) else continue
-      distance = (east - place.east).hypot(north - place.north).hypot(up - home.height)
+      distance = (east - place.east).hypot(north - place.north).hypot(up - listener.height)
       rows = night.aircraft[night.flights[left.flight].aircraft].noise
       energy += F64(10).pow(model_level(rows, distance) / 10.0)
       own_levels.push((left.flight, model_level(rows, distance)))
     }
 
     expect heard.loudest.at(now)?.flight == own_levels.max_by(own => own.1).map(own => own.0)
-    with_background = heard.energies[now] + F64(10).pow(home.background / 10.0)
+    with_background = heard.energies[now] + F64(10).pow(listener.background / 10.0)
     expect (10.0 * (with_background / energy).log10()).abs() < 1e-9
 
     expect (levels[now] - 10.0 * energy.log10()).abs() < 1e-9

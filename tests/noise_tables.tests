@@ -2,7 +2,7 @@
 
 import ../nightnoise { Night }
 import /src/plan { Aircraft, Plan }
-import /src/samples { home_at, jets_at }
+import /src/samples { jets_at, listener_at }
 import /src/sound { NoiseCurve, NoiseRow, level_of }
 
 // Returns none if the plan is flown.
@@ -13,7 +13,7 @@ fn refusal(plan: Plan) -> Text? {
 
 test "a mistyped level is refused, by the row that it leaves louder than the one before" {
   var plan = jets_at([600])
-  heard = Night.fly(plan).listen(home_at(3000.0, 300.0), 60.0).exposure
+  heard = Night.fly(plan).listen(listener_at(3000.0, 300.0), 60.0).exposure
   expect (heard.events, heard.peak.round_to(2)) == (1, 80.53)
 
   (mistyped, level, louder) = each((1, 28.0, 2), (3, 200.0, 3))

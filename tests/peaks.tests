@@ -3,7 +3,7 @@
 import ../nightnoise { Night }
 import /src/home { Home }
 import /src/plan { Plan, Route }
-import /src/samples { couple, eastward, home_at, island, jets_at, jets_in_turns, point }
+import /src/samples { couple, eastward, island, jets_at, jets_in_turns, listener_at, point }
 
 // Jets at seconds 600 and 2400, whose routes share their first 7 km.
 fn parting_ways() -> Plan {
@@ -20,7 +20,7 @@ fn parting_ways() -> Plan {
 }
 
 test "of two equal flyovers on one track, the earlier is the peak" {
-  heard = Night.fly(parting_ways()).listen(home_at(5500.0, 250.0), 60.0).exposure
+  heard = Night.fly(parting_ways()).listen(listener_at(5500.0, 250.0), 60.0).exposure
   expect (heard.events, heard.peak.round_to(2), heard.peak_at) == (2, 74.53, 685)
 }
 
@@ -30,13 +30,13 @@ test "a later flyover is the peak if it's a millionth of a decibel louder" {
   for edit row in plan.aircraft[1].noise { row.level += 0.000_001 }
 
   plan.flights[1].aircraft = 1
-  expect Night.fly(plan).listen(home_at(5500.0, 250.0), 60.0).exposure.peak_at == 2485
+  expect Night.fly(plan).listen(listener_at(5500.0, 250.0), 60.0).exposure.peak_at == 2485
 }
 
 test "of mirror images, the earlier is the peak of a point, a neighborhood and an awakening" {
-  (night, midway) = (Night.fly(jets_in_turns([600, 1500])), home_at(1250.0, -1600.0))
+  (night, midway) = (Night.fly(jets_in_turns([600, 1500])), listener_at(1250.0, -1600.0))
   alone = night.listen(midway, 60.0).exposure
-  together = night.survey([home_at(1250.0, -3000.0), midway], 60.0).exposure
+  together = night.survey([listener_at(1250.0, -3000.0), midway], 60.0).exposure
   for heard in [alone, together] {
     expect (heard.peak.round_to(2), heard.peak_at) == (59.0, 635)
   }

@@ -1,8 +1,8 @@
-// What a home hears of one flight, for routes as the office draws them.
+// What a listening point hears of one flight, for routes as the office draws them.
 
 import ../nightnoise { Night }
 import /src/home { Home }
-import /src/samples { couple, home_at, jets_at, point }
+import /src/samples { couple, jets_at, listener_at, point }
 import /src/sky { ListeningPoint }
 import /src/units { Bearing, Coordinate, Point }
 
@@ -20,69 +20,70 @@ fn night_along(
 }
 
 // Each event's first and last second.
-fn events(night: Night, home: ListeningPoint) -> List<(Int, Int)> {
-  spells = night.listen(home, 60.0).exposure.spells
+fn events(night: Night, listener: ListeningPoint) -> List<(Int, Int)> {
+  spells = night.listen(listener, 60.0).exposure.spells
   spells.filter(spell => spell.is_loud).map(spell => (Int(spell.start), spell.end - 1))
 }
 
-fn peak(night: Night, home: ListeningPoint) -> (F64, Int) {
-  heard = night.listen(home, 60.0).exposure
+fn peak(night: Night, listener: ListeningPoint) -> (F64, Int) {
+  heard = night.listen(listener, 60.0).exposure
   (heard.peak.round_to(2), heard.peak_at)
 }
 
-fn last_heard(night: Night, home: ListeningPoint) -> Int? {
-  night.levels(home).find_last_where(level => level > home.background)
+fn last_heard(night: Night, listener: ListeningPoint) -> Int? {
+  night.levels(listener).find_last_where(level => level > listener.background)
 }
 
 test "an aircraft is heard to the end of a long route" {
-  (night, home) = (night_along([(100_000.0, 0.0)]), home_at(90_000.0, 0.0))
-  expect events(night, home).is_empty()
-  expect peak(night, home) == (32.78, 1663)
-  expect last_heard(night, home) == 1797
+  (night, listener) = (night_along([(100_000.0, 0.0)]), listener_at(90_000.0, 0.0))
+  expect events(night, listener).is_empty()
+  expect peak(night, listener) == (32.78, 1663)
+  expect last_heard(night, listener) == 1797
 }
 
-test "an aircraft flies on over a home that its route stops short of" {
+test "an aircraft flies on over a point that its route stops short of" {
   (last_east, silent_after) = each((4000.0, 974), (40_000.0, 1091))
-  (night, home) = (night_along([(last_east, 0.0)]), home_at(6000.0, 0.0))
-  expect events(night, home) == [(675, 707)]
-  expect peak(night, home) == (74.49, 691)
-  expect last_heard(night, home) == silent_after
+  (night, listener) = (night_along([(last_east, 0.0)]), listener_at(6000.0, 0.0))
+  expect events(night, listener) == [(675, 707)]
+  expect peak(night, listener) == (74.49, 691)
+  expect last_heard(night, listener) == silent_after
 }
 
 test "an aircraft flies on in the direction of the last leg that has any length" {
   night = night_along([(4000.0, 0.0), (4000.0, 1000.0), (4000.0, 1000.0)])
-  home = home_at(4000.0, 4000.0)
-  expect events(night, home) == [(700, 729)]
-  expect peak(night, home) == (69.4, 714)
-  expect last_heard(night, home) == 974
+  listener = listener_at(4000.0, 4000.0)
+  expect events(night, listener) == [(700, 729)]
+  expect peak(night, listener) == (69.4, 714)
+  expect last_heard(night, listener) == 974
 }
 
 test "a line that begins where the roll does isn't flown twice" {
-  (night, home) = (night_along([(0.0, 0.0), (2500.0, 0.0), (40_000.0, 0.0)]), home_at(-500.0, 0.0))
-  expect events(night, home) == [(600, 631)]
-  expect night.levels(home) == night_along([(40_000.0, 0.0)]).levels(home)
+  (night, listener) =
+    (night_along([(0.0, 0.0), (2500.0, 0.0), (40_000.0, 0.0)]), listener_at(-500.0, 0.0))
+  expect events(night, listener) == [(600, 631)]
+  expect night.levels(listener) == night_along([(40_000.0, 0.0)]).levels(listener)
 }
 
 test "if all of a line is on the runway, the aircraft flies straight on from there" {
-  (night, home) = (night_along([(0.0, 0.0), (2500.0, 0.0)]), home_at(6000.0, 0.0))
-  expect events(night, home) == [(675, 707)]
-  expect peak(night, home) == (74.49, 691)
-  expect last_heard(night, home) == 974
+  (night, listener) = (night_along([(0.0, 0.0), (2500.0, 0.0)]), listener_at(6000.0, 0.0))
+  expect events(night, listener) == [(675, 707)]
+  expect peak(night, listener) == (74.49, 691)
+  expect last_heard(night, listener) == 974
 }
 
 test "a waypoint is skipped 99 meters from the runway, and flown at 101" {
   (north, silent_after) = each((99.0, 1091), (101.0, 1127))
   night = night_along([(1000.0, north), (40_000.0, 0.0)])
-  expect last_heard(night, home_at(-500.0, 0.0)) == silent_after
+  expect last_heard(night, listener_at(-500.0, 0.0)) == silent_after
 }
 
-// A home's events, and its seconds awake.
-fn disturbance(night: Night, home: ListeningPoint) -> (Int, Int) {
-  (events(night, home).size, night.sleep(Home { ..couple, point: home }).awake_seconds)
+// A point's events, and the seconds that the couple would be awake there.
+fn disturbance(night: Night, listener: ListeningPoint) -> (Int, Int) {
+  (events(night, listener).size, night.sleep(Home { ..couple, point: listener }).awake_seconds)
 }
 
 test "a waypoint is skipped exactly 100 meters from an oblique runway, and flown a little beyond" {
-  (ahead, behind) = (home_at(10_392.0, 6000.0), home_at(-433.0, -250.0))
+  (ahead, behind) = (listener_at(10_392.0, 6000.0), listener_at(-433.0, -250.0))
   straight_on = night_along([(200.0, 0.0), (34_641.0, 20_000.0)], 60)
   expect disturbance(straight_on, ahead) == (1, 618) and peak(straight_on, ahead).0 == 62.54
   expect disturbance(straight_on, behind) == (1, 632)
@@ -101,14 +102,14 @@ test "that waypoint is skipped however the airport is turned, mirrored or moved"
     ([240, 300], -200.0, 0.0),
   )
 
-  (start, home) = (point(east, north), home_at(east + 500.0, north + 300.0))
+  (start, listener) = (point(east, north), listener_at(east + 500.0, north + 300.0))
   for heading in headings {
-    expect night_along([(east + to_east, north + to_north)], heading, start).levels(home)
-      == night_along([(east, north)], heading, start).levels(home)
+    expect night_along([(east + to_east, north + to_north)], heading, start).levels(listener)
+      == night_along([(east, north)], heading, start).levels(listener)
   }
 }
 
 test "a route that really comes back over the runway is heard twice" {
   night = night_along([(5000.0, 0.0), (5000.0, 2000.0), (0.0, 0.0), (-40_000.0, 0.0)])
-  expect events(night, home_at(-500.0, 0.0)) == [(600, 631), (765, 776)]
+  expect events(night, listener_at(-500.0, 0.0)) == [(600, 631), (765, 776)]
 }

@@ -14,8 +14,8 @@ namespace {
 
 constexpr int64_t eastward = 0, westward = 1;
 constexpr int64_t city = 10, island = 20;
-constexpr ListeningPoint east_home = {.place = {5000, 0}, .height = 0, .background = 30};
-constexpr ListeningPoint west_home = {.place = {-3000, 0}, .height = 0, .background = 30};
+constexpr ListeningPoint east_point = {.place = {5000, 0}, .height = 0, .background = 30};
+constexpr ListeningPoint west_point = {.place = {-3000, 0}, .height = 0, .background = 30};
 
 // An hour in which the tailwind on the preferred runway goes from the limit to just over it.
 Plan turning_wind() {
@@ -111,24 +111,24 @@ void any_number_of_grounded_flights_keep_their_order() {
 
 void a_point_hears_its_flyover() {
   const Night night(turning_wind());
-  const Exposure heard = night.listen(east_home, 60).exposure;
+  const Exposure heard = night.listen(east_point, 60).exposure;
   CHECK(heard.events == 1 && heard.loud_seconds == 18 && heard.quiet_seconds == 3582);
   CHECK(std::abs(heard.peak - 67.96) < 0.005 && heard.peak_at == 1060);
 
-  const auto levels = night.levels(east_home);
+  const auto levels = night.levels(east_point);
   CHECK(levels.size() == 3600 && levels[0] == 30 && levels[1060] == heard.peak);
 }
 
-// The aircraft is 400 meters up as it passes over either home.
+// The aircraft is 400 meters up as it passes over either point.
 void a_neighborhood_peaks_on_its_hill() {
-  ListeningPoint hill = west_home;
+  ListeningPoint hill = west_point;
   hill.height = 200;
-  const Exposure heard = Night(turning_wind()).survey({east_home, hill}, 60).exposure;
+  const Exposure heard = Night(turning_wind()).survey({east_point, hill}, 60).exposure;
   CHECK(std::abs(heard.peak - 73.98) < 0.005 && heard.peak_at == 2460);
 }
 
 void a_neighborhood_rests_between_its_events() {
-  const auto report = Night(turning_wind()).survey({east_home, west_home}, 60);
+  const auto report = Night(turning_wind()).survey({east_point, west_point}, 60);
   CHECK(report.exposure.events == 2 && report.exposure.spells.size() == 5);
   const Spell rest = report.exposure.longest_quiet.value();
   CHECK(rest.start == 1069 && rest.end == 2451 && !rest.is_loud);
@@ -140,23 +140,23 @@ void a_night_can_be_all_quiet_or_all_loud() {
   plan.flights.clear();
   const Night night(plan);
   CHECK(night.departures().empty() && night.grounded().empty());
-  CHECK(std::abs(night.listen(east_home, 60).average - 30) < 1e-9);
-  CHECK(night.listen(east_home, 60).exposure.longest_quiet.value().end == night.seconds());
-  CHECK(!night.listen(east_home, 30).exposure.longest_quiet);
+  CHECK(std::abs(night.listen(east_point, 60).average - 30) < 1e-9);
+  CHECK(night.listen(east_point, 60).exposure.longest_quiet.value().end == night.seconds());
+  CHECK(!night.listen(east_point, 30).exposure.longest_quiet);
 }
 
-// It's woken by the same seconds that are loud at a threshold of 60.
-Home home_at(const ListeningPoint &point, int64_t residents) {
+// A home that's woken by the same seconds that are loud at a threshold of 60.
+Home quick_to_settle(const ListeningPoint &point, int64_t residents) {
   return {.point = point, .residents = residents, .insulation = 15, .waking_level = 45,
           .settling_time = 100, .bedtime = 0, .rising_time = 3600};
 }
 
 void each_side_of_town_is_woken_by_its_own_flight() {
-  Home napping = home_at(east_home, 1);
+  Home napping = quick_to_settle(east_point, 1);
   napping.bedtime = 1060;
   napping.rising_time = 1070;
-  const SleepReport report =
-      Night(turning_wind()).survey_sleep({home_at(east_home, 2), home_at(west_home, 5), napping});
+  const SleepReport report = Night(turning_wind()).survey_sleep(
+      {quick_to_settle(east_point, 2), quick_to_settle(west_point, 5), napping});
   CHECK(report.homes.size() == 3 && report.residents_woken == 8);
   CHECK(report.homes[0].awakenings.size() == 1 && report.homes[0].awakenings[0].start == 1051);
   CHECK(report.homes[1].awakenings.size() == 1 && report.homes[1].awakenings[0].start == 2451);
@@ -212,18 +212,18 @@ void a_bad_question_throws_and_leaves_the_night_usable() {
   const Night night(turning_wind());
   const ListeningPoint nowhere = {.place = {INFINITY, 0}, .height = 0, .background = 30};
   CHECK(mentions(refusal([&] { night.levels(nowhere); }), "place.east is Infinity"));
-  CHECK(mentions(refusal([&] { night.listen(east_home, NAN); }), "threshold is NaN"));
+  CHECK(mentions(refusal([&] { night.listen(east_point, NAN); }), "threshold is NaN"));
   CHECK(mentions(refusal([&] { night.survey({}, 60); }), "at least one point"));
-  CHECK(night.listen(east_home, 60).exposure.events == 1);
+  CHECK(night.listen(east_point, 60).exposure.events == 1);
 }
 
 void threads_can_share_a_night() {
   const Night night(turning_wind());
   std::vector<std::jthread> threads;
-  for (const ListeningPoint &home : {east_home, west_home, east_home, west_home}) {
-    threads.emplace_back([&night, home, alone = Night(turning_wind()).levels(home)] {
+  for (const ListeningPoint &point : {east_point, west_point, east_point, west_point}) {
+    threads.emplace_back([&night, point, alone = Night(turning_wind()).levels(point)] {
       for (int round = 0; round < 200; round++) {
-        CHECK(night.levels(home) == alone);
+        CHECK(night.levels(point) == alone);
       }
     });
   }
@@ -235,7 +235,7 @@ void threads_can_survey_sleep_at_once() {
   for (int64_t residents = 1; residents <= 4; residents++) {
     threads.emplace_back([&night, residents] {
       for (int round = 0; round < 200; round++) {
-        const SleepReport report = night.survey_sleep({home_at(east_home, residents)});
+        const SleepReport report = night.survey_sleep({quick_to_settle(east_point, residents)});
         CHECK(report.flights.size() == 1 && report.flights[0].lost_sleep == residents * 118);
       }
     });

@@ -11,8 +11,8 @@ using namespace nightnoise;
 
 namespace {
 
-constexpr ListeningPoint home = {.place = {6000, 0}, .height = 4, .background = 32};
-constexpr Home couple = {.point = home, .residents = 2, .insulation = 15, .waking_level = 45,
+constexpr ListeningPoint listener = {.place = {6000, 0}, .height = 4, .background = 32};
+constexpr Home couple = {.point = listener, .residents = 2, .insulation = 15, .waking_level = 45,
                          .settling_time = 600, .bedtime = 0, .rising_time = 3600};
 
 Plan one_flight() {
@@ -77,17 +77,17 @@ void a_rota_is_told_which_shift_is_wrong() {
 void a_question_is_told_what_is_wrong_and_leaves_the_night_as_it_was() {
   const Night night(one_flight());
   const ListeningPoint hushed = {.place = {6000, 0}, .height = 4, .background = -1};
-  CHECK(refusal([&] { night.survey({home, home, hushed}, 60); }) ==
+  CHECK(refusal([&] { night.survey({listener, listener, hushed}, 60); }) ==
         "point 2: background is -1, but its range is 0 to 200");
-  CHECK(refusal([&] { night.survey({home}, 201); }) ==
+  CHECK(refusal([&] { night.survey({listener}, 201); }) ==
         "threshold is 201, but its range is 0 to 200");
   CHECK(refusal([&] { night.survey({}, 60); }) == "a neighborhood needs at least one point");
 
-  const Exposure heard = night.listen(home, 60).exposure;
+  const Exposure heard = night.listen(listener, 60).exposure;
   CHECK(heard.events == 1 && heard.spells[1].start == 675 && heard.spells[1].end == 708);
   CHECK(std::abs(heard.peak - 74.49) < 0.005 && heard.peak_at == 691);
-  const auto levels = night.levels(home);
-  CHECK(levels[1091] > home.background && levels[1092] == home.background);
+  const auto levels = night.levels(listener);
+  CHECK(levels[1091] > listener.background && levels[1092] == listener.background);
 }
 
 void a_home_is_told_what_is_wrong_and_leaves_the_night_as_it_was() {
@@ -236,7 +236,7 @@ void try_point(const std::function<void()> &call, ListeningPoint &point, const s
 
 void every_number_in_a_question_is_named() {
   const Night night(one_flight());
-  std::vector<ListeningPoint> points(3, home);
+  std::vector<ListeningPoint> points(3, listener);
   double threshold = 60;
   const auto levels = [&] { night.levels(points[0]); };
   const auto listen = [&] { night.listen(points[0], threshold); };
