@@ -1,6 +1,9 @@
 import ./src/plan { Aircraft, Route, Runway }
 import ./src/sound { NoiseRow }
-import ./src/samples { calm_plan, flight_at, heavy, island, jet, jets_at, point, wind_from }
+import ./src/samples {
+  calm_plan, flight_at, heavy, island, jet, jets_at, point, sorted_outward, wind_from,
+  with_falling_levels,
+}
 import ./src/units { Coordinate, Point }
 
 // In line with the runways and level with them, so an aircraft overhead is just its height away.
@@ -155,10 +158,7 @@ type OddSetting {
 test "any numbers in range give levels between the background and the table's loudest" (
   odd: OddSetting,
 ) {
-  var noise = (odd.aircraft.noise + [odd.row]).sorted_by(row => row.distance)
-  noise.dedup_by(row => row.distance)
-  for at, row in noise.sorted_by(row => -row.level) { noise[at].level = row.level }
-
+  noise = with_falling_levels(sorted_outward(odd.aircraft.noise + [odd.row]))
   var night = calm_plan([flight_at(0, destination: island)])
   night.seconds = 100
   night.aircraft = [Aircraft { ..odd.aircraft, noise }]

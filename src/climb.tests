@@ -1,9 +1,8 @@
+import ./samples { point }
 import ./units { Bearing, Coordinate }
 
 // It lifts off after 20 seconds.
 const jet = Aircraft { roll: 1000.0, speed: 100.0, climb_rate: 10.0, spacing: 60, noise: [] }
-
-fn point(east: Coordinate, north: Coordinate) -> Point { Point { east, north } }
 
 fn toward(heading: Bearing) -> Runway {
   Runway { start: point(0.0, 0.0), heading, length: 2000.0, rank: 0 }

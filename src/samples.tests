@@ -1,4 +1,4 @@
-// The airports that the other tests share.
+// The airports and other inputs that the tests share.
 
 import random
 import ./home { Home }
@@ -33,6 +33,19 @@ pub fn wind_from(direction: Bearing, speed: Knots, since: Second = 0) -> Wind {
 
 pub fn shift_of(start: UpToADay, end: UpToADay, runway: Size) -> Shift {
   Shift { start, end, runway }
+}
+
+// The rows from the nearest to the farthest, with just one for each distance.
+pub fn sorted_outward(rows: [NoiseRow]) -> List<NoiseRow> {
+  var outward = rows.sorted_by(row => row.distance)
+  outward.dedup_by(row => row.distance)
+  outward
+}
+
+// The same distances, with the levels dealt out to them from the loudest down.
+pub fn with_falling_levels(rows: [NoiseRow]) -> List<NoiseRow> {
+  loudest_first = rows.sorted_by(row => -row.level)
+  List.filled_by(rows.size, at => NoiseRow { ..rows[at], level: loudest_first[at].level })
 }
 
 // A calm hour, with a tailwind limit of 5 knots.

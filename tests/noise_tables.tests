@@ -2,7 +2,7 @@
 
 import ../nightnoise { Night }
 import /src/plan { Aircraft, Plan }
-import /src/samples { jets_at, listener_at }
+import /src/samples { jets_at, listener_at, sorted_outward, with_falling_levels }
 import /src/sound { NoiseCurve, NoiseRow, level_of }
 
 // Returns none if the plan is flown.
@@ -35,16 +35,13 @@ test "an aircraft that's flown gets no louder at its rows, between them or beyon
   first: NoiseRow,
   others: List<NoiseRow>,
 ) {
-  var noise = (others + [first]).sorted_by(row => row.distance), plan = jets_at([600])
-  noise.dedup_by(row => row.distance)
+  noise = sorted_outward(others + [first])
+  var plan = jets_at([600])
   plan.aircraft[0].noise = noise
 
   // Putting its levels in order is all that a refused table needs.
   if refusal(plan) is not none {
-    for at, row in noise.sorted_by(row => -row.level) {
-      plan.aircraft[0].noise[at].level = row.level
-    }
-
+    plan.aircraft[0].noise = with_falling_levels(noise)
     expect plan.aircraft[0].noise != noise and refusal(plan) is none
   }
 
