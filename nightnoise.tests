@@ -1,4 +1,5 @@
 import ./src/plan { Aircraft, Route, Runway }
+import ./src/readouts { longest_quiet }
 import ./src/sound { NoiseRow }
 import ./src/samples {
   calm_plan, flight_at, heavy, island, jet, jets_at, point, sorted_outward, wind_from,
@@ -111,8 +112,8 @@ test "a neighborhood's quiet period can be shorter than that of any of its point
   report = Night.fly(night).survey([ground_listener(5000.0), ground_listener(-3000.0)], 60.0)
 
   // Each point is within a kilometer of its jet from 51 to 68 seconds after the roll begins.
-  expect report.points.map(each => rest_of(each.exposure)) == [(1069, 3600), (0, 2451)]
-  expect rest_of(report.exposure) == (1069, 2451)
+  expect report.points.map(each => longest_quiet(each.exposure)) == [(1069, 3600), (0, 2451)]
+  expect longest_quiet(report.exposure) == (1069, 2451)
 }
 
 test "a neighborhood peaks when its loudest point does, wherever that's listed" {
@@ -134,11 +135,6 @@ test "of two points that peak equally, the neighborhood has the earlier's second
   report = Night.fly(turning).survey(each([west, east], [east, west]), 60.0)
   expect report.points.all(each => each.exposure.peak == report.exposure.peak)
   expect report.exposure.peak_at == 1000
-}
-
-fn rest_of(heard: Exposure) -> (Int, Int) {
-  rest = heard.longest_quiet else panic("the whole night was loud")
-  (rest.start, rest.end)
 }
 
 test "more microphones don't make a neighborhood louder" {

@@ -1,14 +1,9 @@
 import random
 import ./plan { Flight, Route, Runway }
+import ./readouts { board }
 import ./samples {
   calm_plan, city, eastward, flight_at, heavy, island, jet, point, random_plan, random_rota,
   shift_of, westward, wind_from,
-}
-
-// Each departure's flight, second and runway.
-fn board(plan: Plan) -> List<(Int, Int, Int)> {
-  plan.validate()
-  sequence(plan).departures.map(left => (Int(left.flight), Int(left.second), Int(left.runway)))
 }
 
 test "flights leave in scheduled order, each as far behind as its leader needs" {

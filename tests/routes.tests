@@ -1,7 +1,9 @@
 // What a listening point hears of one flight, for routes as the office draws them.
 
 import ../nightnoise { Night }
+import /src/exposure { Exposure }
 import /src/home { Home }
+import /src/readouts { events, peak }
 import /src/samples { couple, jets_at, listener_at, point }
 import /src/sky { ListeningPoint }
 import /src/units { Bearing, Coordinate, Point }
@@ -19,77 +21,74 @@ fn night_along(
   Night.fly(plan)
 }
 
-// Each event's first and last second.
-fn events(night: Night, listener: ListeningPoint) -> List<(Int, Int)> {
-  spells = night.listen(listener, 60.0).exposure.spells
-  spells.filter(spell => spell.is_loud).map(spell => (Int(spell.start), spell.end - 1))
+fn heard_at(night: Night, listener: ListeningPoint) -> Exposure {
+  night.listen(listener, 60.0).exposure
 }
 
-fn peak(night: Night, listener: ListeningPoint) -> (F64, Int) {
-  heard = night.listen(listener, 60.0).exposure
-  (heard.peak.round_to(2), heard.peak_at)
-}
-
-fn last_heard(night: Night, listener: ListeningPoint) -> Int? {
-  night.levels(listener).find_last_where(level => level > listener.background)
+// The second from which there's only the background.
+fn end_of_sound(night: Night, listener: ListeningPoint) -> Int? {
+  night.levels(listener).find_last_where(level => level > listener.background).map(last => last + 1)
 }
 
 test "an aircraft is heard to the end of a long route" {
   (night, listener) = (night_along([(100_000.0, 0.0)]), listener_at(90_000.0, 0.0))
-  expect events(night, listener).is_empty()
-  expect peak(night, listener) == (32.78, 1663)
-  expect last_heard(night, listener) == 1797
+  expect events(heard_at(night, listener)).is_empty()
+  expect peak(heard_at(night, listener)) == (32.78, 1663)
+  expect end_of_sound(night, listener) == 1798
 }
 
 test "an aircraft flies on over a point that its route stops short of" {
-  (last_east, silent_after) = each((4000.0, 974), (40_000.0, 1091))
+  (last_east, end) = each((4000.0, 975), (40_000.0, 1092))
   (night, listener) = (night_along([(last_east, 0.0)]), listener_at(6000.0, 0.0))
-  expect events(night, listener) == [(675, 707)]
-  expect peak(night, listener) == (74.49, 691)
-  expect last_heard(night, listener) == silent_after
+  expect events(heard_at(night, listener)) == [(675, 708)]
+  expect peak(heard_at(night, listener)) == (74.49, 691)
+  expect end_of_sound(night, listener) == end
 }
 
 test "an aircraft flies on in the direction of the last leg that has any length" {
   night = night_along([(4000.0, 0.0), (4000.0, 1000.0), (4000.0, 1000.0)])
   listener = listener_at(4000.0, 4000.0)
-  expect events(night, listener) == [(700, 729)]
-  expect peak(night, listener) == (69.4, 714)
-  expect last_heard(night, listener) == 974
+  expect events(heard_at(night, listener)) == [(700, 730)]
+  expect peak(heard_at(night, listener)) == (69.4, 714)
+  expect end_of_sound(night, listener) == 975
 }
 
 test "a line that begins where the roll does isn't flown twice" {
-  (night, listener) =
-    (night_along([(0.0, 0.0), (2500.0, 0.0), (40_000.0, 0.0)]), listener_at(-500.0, 0.0))
-  expect events(night, listener) == [(600, 631)]
+  night = night_along([(0.0, 0.0), (2500.0, 0.0), (40_000.0, 0.0)])
+  listener = listener_at(-500.0, 0.0)
+  expect events(heard_at(night, listener)) == [(600, 632)]
   expect night.levels(listener) == night_along([(40_000.0, 0.0)]).levels(listener)
 }
 
 test "if all of a line is on the runway, the aircraft flies straight on from there" {
   (night, listener) = (night_along([(0.0, 0.0), (2500.0, 0.0)]), listener_at(6000.0, 0.0))
-  expect events(night, listener) == [(675, 707)]
-  expect peak(night, listener) == (74.49, 691)
-  expect last_heard(night, listener) == 974
+  expect events(heard_at(night, listener)) == [(675, 708)]
+  expect peak(heard_at(night, listener)) == (74.49, 691)
+  expect end_of_sound(night, listener) == 975
 }
 
 test "a waypoint is skipped 99 meters from the runway, and flown at 101" {
-  (north, silent_after) = each((99.0, 1091), (101.0, 1127))
+  (north, end) = each((99.0, 1092), (101.0, 1128))
   night = night_along([(1000.0, north), (40_000.0, 0.0)])
-  expect last_heard(night, listener_at(-500.0, 0.0)) == silent_after
+  expect end_of_sound(night, listener_at(-500.0, 0.0)) == end
 }
 
 // A point's events, and the seconds that the couple would be awake there.
 fn disturbance(night: Night, listener: ListeningPoint) -> (Int, Int) {
-  (events(night, listener).size, night.sleep(Home { ..couple, point: listener }).awake_seconds)
+  sleep = night.sleep(Home { ..couple, point: listener })
+  (events(heard_at(night, listener)).size, sleep.awake_seconds)
 }
 
 test "a waypoint is skipped exactly 100 meters from an oblique runway, and flown a little beyond" {
   (ahead, behind) = (listener_at(10_392.0, 6000.0), listener_at(-433.0, -250.0))
   straight_on = night_along([(200.0, 0.0), (34_641.0, 20_000.0)], 60)
-  expect disturbance(straight_on, ahead) == (1, 618) and peak(straight_on, ahead).0 == 62.54
+  expect disturbance(straight_on, ahead) == (1, 618)
+  expect peak(heard_at(straight_on, ahead)).0 == 62.54
   expect disturbance(straight_on, behind) == (1, 632)
 
   turning_back = night_along([(200.01, 0.0), (34_641.0, 20_000.0)], 60)
-  expect disturbance(turning_back, ahead) == (0, 0) and peak(turning_back, ahead).0 == 55.97
+  expect disturbance(turning_back, ahead) == (0, 0)
+  expect peak(heard_at(turning_back, ahead)).0 == 55.97
   expect disturbance(turning_back, behind) == (2, 687)
 }
 
@@ -111,5 +110,5 @@ test "that waypoint is skipped however the airport is turned, mirrored or moved"
 
 test "a route that really comes back over the runway is heard twice" {
   night = night_along([(5000.0, 0.0), (5000.0, 2000.0), (0.0, 0.0), (-40_000.0, 0.0)])
-  expect events(night, listener_at(-500.0, 0.0)) == [(600, 631), (765, 776)]
+  expect events(heard_at(night, listener_at(-500.0, 0.0))) == [(600, 632), (765, 777)]
 }

@@ -3,41 +3,29 @@
 import ../nightnoise { Night, SleepReport }
 import /src/home { Home }
 import /src/plan { Aircraft, Plan }
+import /src/readouts { awakenings, longest_sleep }
 import /src/samples { couple, jets_at, point, wind_from }
 import /src/sky { ListeningPoint }
 import /src/sleep { Sleep }
 import /src/sound { NoiseRow }
 import /src/units { Coordinate, Decibels }
 
-// Each awakening's first and last second, and its flights with their seconds.
-fn awakenings(sleep: Sleep) -> List<Text> {
-  sleep.awakenings.map(woken => {
-    charges = woken.charges.map(charge => "flight {charge.flight} for {charge.seconds}")
-    "{woken.start} to {woken.end - 1}: {charges.join(", ")}"
-  })
-}
-
 fn peaks(sleep: Sleep) -> List<(F64, Int)> {
   sleep.awakenings.map(woken => (woken.peak.round_to(2), Int(woken.peak_at)))
-}
-
-// Its first and last second.
-fn longest_sleep(sleep: Sleep) -> (Int, Int)? {
-  sleep.longest_sleep.map(rest => (Int(rest.start), rest.end - 1))
 }
 
 test "one flight wakes a home once, whatever its background" {
   home = Home { ..couple, point: ListeningPoint { ..couple.point, background: each(32.0, 70.0) } }
   sleep = Night.fly(jets_at([600])).sleep(home)
-  expect awakenings(sleep) == ["675 to 1307: flight 0 for 633"]
+  expect awakenings(sleep) == ["675 to 1308: flight 0 for 633"]
   expect peaks(sleep) == [(59.49, 691)]
   expect (sleep.awake_seconds, sleep.asleep_seconds) == (633, 2967)
-  expect longest_sleep(sleep) == (1308, 3599)
+  expect longest_sleep(sleep) == (1308, 3600)
 }
 
 test "a home sleeps through with enough insulation, or with no flights" {
   insulated = Night.fly(jets_at([600])).sleep(Home { ..couple, insulation: 30.0 })
-  expect insulated.awakenings.is_empty() and longest_sleep(insulated) == (0, 3599)
+  expect insulated.awakenings.is_empty() and longest_sleep(insulated) == (0, 3600)
   expect Night.fly(jets_at([])).sleep(Home { ..couple, insulation: 0.0, waking_level: 0.0 })
     == insulated
 }
@@ -45,11 +33,11 @@ test "a home sleeps through with enough insulation, or with no flights" {
 test "two events are one awakening, unless there's a second of sleep between them" {
   (just_in_time, too_late) = (Night.fly(jets_at([600, 1233])), Night.fly(jets_at([600, 1234])))
   expect awakenings(just_in_time.sleep(couple))
-    == ["675 to 1940: flight 0 for 633, flight 1 for 633"]
+    == ["675 to 1941: flight 0 for 633, flight 1 for 633"]
   expect awakenings(too_late.sleep(couple))
-    == ["675 to 1307: flight 0 for 633", "1309 to 1941: flight 1 for 633"]
+    == ["675 to 1308: flight 0 for 633", "1309 to 1942: flight 1 for 633"]
   expect awakenings(just_in_time.sleep(Home { ..couple, settling_time: 0 }))
-    == ["675 to 707: flight 0 for 33", "1308 to 1340: flight 1 for 33"]
+    == ["675 to 708: flight 0 for 33", "1308 to 1341: flight 1 for 33"]
   expect just_in_time.listen(couple.point, 60.0).exposure.events == 2
   expect too_late.listen(couple.point, 60.0).exposure.events == 2
 }
@@ -63,13 +51,13 @@ fn two_equally_loud() -> Night {
 
 test "of two equally loud flights, the one that left first is charged" {
   sleep = two_equally_loud().sleep(Home { ..couple, insulation: 25.0 })
-  expect awakenings(sleep) == ["600 to 1781: flight 0 for 492, flight 1 for 690"]
+  expect awakenings(sleep) == ["600 to 1782: flight 0 for 492, flight 1 for 690"]
   expect peaks(sleep) == [(48.01, 690)]
 }
 
 test "two flights together can wake a home that neither would" {
   home = Home { ..couple, insulation: 25.0, waking_level: 47.0 }
-  expect awakenings(two_equally_loud().sleep(home)) == ["690 to 1691: flight 0 for 1002"]
+  expect awakenings(two_equally_loud().sleep(home)) == ["690 to 1692: flight 0 for 1002"]
 }
 
 // One flight that has this level everywhere, and leaves at second 600.
@@ -81,7 +69,7 @@ fn steady_at(level: Decibels) -> Night {
 
 test "a sound that's exactly at the waking level wakes, and one a millionth below doesn't" {
   (night, home) = (steady_at(55.3), Home { ..couple, insulation: 10.1, waking_level: 45.2 })
-  expect awakenings(night.sleep(home)) == ["600 to 1691: flight 0 for 1092"]
+  expect awakenings(night.sleep(home)) == ["600 to 1692: flight 0 for 1092"]
   expect night.sleep(Home { ..home, waking_level: 45.200_001 }).awakenings.is_empty()
 }
 
@@ -102,7 +90,7 @@ test "any level wakes if it's up to a billionth of a decibel short, and not if i
 
 test "an awakening is cut to the time in bed" {
   sleep = Night.fly(jets_at([600])).sleep(Home { ..couple, bedtime: 700, rising_time: 1000 })
-  expect awakenings(sleep) == ["700 to 999: flight 0 for 300"]
+  expect awakenings(sleep) == ["700 to 1000: flight 0 for 300"]
   expect peaks(sleep) == [(52.15, 700)]
   expect sleep.asleep_seconds == 0 and sleep.longest_sleep is none
 }
@@ -120,7 +108,7 @@ test "a home that goes to bed once the night has ended is neither awake nor asle
 
 test "an awakening ends with the night" {
   sleep = Night.fly(jets_at([3400])).sleep(Home { ..couple, rising_time: 5000 })
-  expect awakenings(sleep) == ["3475 to 3599: flight 0 for 125"]
+  expect awakenings(sleep) == ["3475 to 3600: flight 0 for 125"]
   expect sleep.asleep_seconds == 3475
 }
 
@@ -132,12 +120,12 @@ fn out_of_order() -> Night {
 
 test "flights are named by their position in the plan, and not by when they left" {
   expect awakenings(out_of_order().sleep(couple))
-    == ["975 to 1607: flight 1 for 633", "2075 to 2707: flight 0 for 633"]
+    == ["975 to 1608: flight 1 for 633", "2075 to 2708: flight 0 for 633"]
 }
 
 test "of two sleeps that are equally long, the earlier is reported" {
   sleep = Night.fly(jets_at([600])).sleep(Home { ..couple, rising_time: 1308 + 675 })
-  expect sleep.asleep_seconds == 2 * 675 and longest_sleep(sleep) == (0, 674)
+  expect sleep.asleep_seconds == 2 * 675 and longest_sleep(sleep) == (0, 675)
 }
 
 test "of two levels that are equally high, the earlier is reported" {
@@ -155,7 +143,7 @@ test "a flight that's drowned out and then heard again is listed once" {
 
   // The jet is over 60 dB for 33 seconds, in the midst of the other's 492.
   expect awakenings(Night.fly(plan).sleep(Home { ..couple, settling_time: 0 }))
-    == ["600 to 1091: flight 0 for 459, flight 1 for 33"]
+    == ["600 to 1092: flight 0 for 459, flight 1 for 33"]
 }
 
 // Each flight with its wakings and its lost sleep.
@@ -183,8 +171,8 @@ test "flights are ranked by their wakings before their lost sleep" {
     Home { ..couple_at(0.0, 20_000.0), residents: 50 },
   ])
   expect awakenings(report.homes[0])
-    == ["675 to 1607: flight 0 for 300, flight 1 for 633", "2475 to 3107: flight 2 for 633"]
-  expect awakenings(report.homes[1]) == ["2400 to 3031: flight 2 for 632"]
+    == ["675 to 1608: flight 0 for 300, flight 1 for 633", "2475 to 3108: flight 2 for 633"]
+  expect awakenings(report.homes[1]) == ["2400 to 3032: flight 2 for 632"]
   expect report.homes[2].awakenings.is_empty()
   expect report.residents_woken == 5
   expect tolls(report) == [(2, 5, 3162), (0, 2, 600), (1, 0, 1266)]
