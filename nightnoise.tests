@@ -62,6 +62,14 @@ test "two nights with the same average can wake people once or three times" {
   expect (bunched.exposure.events, spread.exposure.events) == (1, 3)
 }
 
+test "a limit of 0 lets a flight leave in a wind from abeam, but not from a degree behind" {
+  var plan = Plan { ..jets_at([600]), tailwind_limit: 0.0, winds: [wind_from(180, 20.0)] }
+  expect Night.fly(plan).departures().map(left => (Int(left.second), left.tailwind)) == [(600, 0.0)]
+
+  plan.winds = [wind_from(181, 20.0)]
+  expect Night.fly(plan).grounded() == [0]
+}
+
 test "a grounded flight is listed, and makes no sound" {
   var windy = calm_plan([flight_at(0, heavy, island)])
   windy.winds = [wind_from(270, 12.0)]

@@ -37,6 +37,13 @@ test "an aircraft is heard to the end of a long route" {
   expect end_of_sound(night, listener) == 1798
 }
 
+test "an aircraft falls silent at the end of a long route, even as it nears a point" {
+  (night, listener) = (night_along([(40_000.0, 0.0)]), listener_at(41_000.0, 0.0))
+  expect events(heard_at(night, listener)).is_empty()
+  expect peak(heard_at(night, listener)) == (39.78, 1091)
+  expect night.levels(listener)[1092] == 32.0
+}
+
 test "an aircraft flies on over a point that its route stops short of" {
   (last_east, end) = each((4000.0, 975), (40_000.0, 1092))
   (night, listener) = (night_along([(last_east, 0.0)]), listener_at(6000.0, 0.0))
@@ -58,6 +65,15 @@ test "a line that begins where the roll does isn't flown twice" {
   listener = listener_at(-500.0, 0.0)
   expect events(heard_at(night, listener)) == [(600, 632)]
   expect night.levels(listener) == night_along([(40_000.0, 0.0)]).levels(listener)
+}
+
+test "an aircraft doubles back to a line that begins more than 100 meters behind the runway" {
+  listener = listener_at(-500.0, 0.0)
+  from_taxiway = night_along([(-150.0, 0.0), (40_000.0, 0.0)])
+  expect events(heard_at(from_taxiway, listener)) == [(600, 632), (669, 695)]
+
+  from_runway = night_along([(-100.0, 0.0), (40_000.0, 0.0)])
+  expect events(heard_at(from_runway, listener)) == [(600, 632)]
 }
 
 test "if all of a line is on the runway, the aircraft flies straight on from there" {

@@ -160,6 +160,18 @@ test "a flight that's never the loudest isn't listed" {
   expect tolls(two_equally_loud().survey_sleep([home])) == [(0, 2, 2004)]
 }
 
+test "a flight that's louder by less than a billionth of a decibel is charged" {
+  var plan = jets_at([600, 600])
+  plan.aircraft[0].noise = [NoiseRow { distance: 100_000.0, level: 70.0 }]
+  plan.aircraft.push(plan.aircraft[0])
+  plan.aircraft[1].noise[0].level = 70.000_000_000_5
+  plan.flights[1].aircraft = 1
+
+  night = Night.fly(plan)
+  expect awakenings(night.sleep(couple)) == ["600 to 1782: flight 0 for 90, flight 1 for 1092"]
+  expect tolls(night.survey_sleep([couple])) == [(0, 2, 180), (1, 0, 2184)]
+}
+
 test "flights with the same toll are listed in the order that they left" {
   expect tolls(out_of_order().survey_sleep([couple])) == [(1, 2, 1266), (0, 2, 1266)]
 }
