@@ -1,4 +1,4 @@
-// Tests the built library as C++ sees it.
+// Tests the built library's answers as C++ sees them. Its refusals are in refusal_test.cpp.
 
 #include <algorithm>
 #include <cmath>
@@ -7,36 +7,12 @@
 
 #include "check.hpp"
 #include "nightnoise.hpp"
+#include "samples.hpp"
 
 using namespace nightnoise;
+using namespace samples;
 
 namespace {
-
-constexpr int64_t eastward = 0, westward = 1;
-constexpr int64_t city = 10, island = 20;
-constexpr ListeningPoint east_point = {.place = {5000, 0}, .height = 0, .background = 30};
-constexpr ListeningPoint west_point = {.place = {-3000, 0}, .height = 0, .background = 30};
-
-// An hour in which the tailwind on the preferred runway goes from the limit to just over it.
-Plan turning_wind() {
-  return {
-      .seconds = 3600,
-      .tailwind_limit = 5,
-      .runway_change_spacing = 100,
-      .runways = {{.start = {0, 0}, .heading = 90, .length = 2000, .rank = 1},
-                  {.start = {2000, 0}, .heading = 270, .length = 2000, .rank = 2}},
-      .routes = {{eastward, city, {{20000, 0}}},
-                 {westward, city, {{-18000, 0}}},
-                 {eastward, island, {{2000, 18000}}}},
-      .aircraft = {{.roll = 1000, .speed = 100, .climb_rate = 10, .spacing = 60,
-                    .noise = {{.distance = 100, .level = 80}}}},
-      .flights = {{.scheduled = 2400, .aircraft = 0, .destination = city},
-                  {.scheduled = 1000, .aircraft = 0, .destination = city},
-                  {.scheduled = 2100, .aircraft = 0, .destination = island}},
-      .winds = {{.since = 0, .direction = 270, .speed = 5},
-                {.since = 2000, .direction = 270, .speed = 5.1}},
-  };
-}
 
 void the_wind_chooses_the_runways() {
   const Night night(turning_wind());
@@ -119,6 +95,15 @@ void a_point_hears_its_flyover() {
   CHECK(levels.size() == 3600 && levels[0] == 30 && levels[1060] == heard.peak);
 }
 
+void a_point_hears_a_jet_until_its_route_ends() {
+  const Night night(one_flight());
+  const Exposure heard = night.listen(listener, 60).exposure;
+  CHECK(heard.events == 1 && heard.spells[1].start == 675 && heard.spells[1].end == 708);
+  CHECK(std::abs(heard.peak - 74.49) < 0.005 && heard.peak_at == 691);
+  const auto levels = night.levels(listener);
+  CHECK(levels[1091] > listener.background && levels[1092] == listener.background);
+}
+
 // The aircraft is 400 meters up as it passes over either point.
 void a_neighborhood_peaks_on_its_hill() {
   ListeningPoint hill = west_point;
@@ -145,6 +130,17 @@ void a_night_can_be_all_quiet_or_all_loud() {
   CHECK(!night.listen(east_point, 30).exposure.longest_quiet);
 }
 
+void one_flight_wakes_a_home_once() {
+  const Sleep sleep = Night(one_flight()).sleep(couple);
+  CHECK(sleep.awakenings.size() == 1 && sleep.awake_seconds == 633 && sleep.asleep_seconds == 2967);
+  CHECK(sleep.longest_sleep.value().start == 1308 && sleep.longest_sleep.value().end == 3600);
+  const Awakening &woken = sleep.awakenings[0];
+  CHECK(woken.start == 675 && woken.end == 1308);
+  CHECK(std::abs(woken.peak - 59.49) < 0.005 && woken.peak_at == 691);
+  CHECK(woken.charges.size() == 1);
+  CHECK(woken.charges[0].flight == 0 && woken.charges[0].seconds == 633);
+}
+
 // A home that's woken by the same seconds that are loud at a threshold of 60.
 Home quick_to_settle(const ListeningPoint &point, int64_t residents) {
   return {.point = point, .residents = residents, .insulation = 15, .waking_level = 45,
@@ -166,55 +162,6 @@ void each_side_of_town_is_woken_by_its_own_flight() {
   const Toll west = report.flights[0], east = report.flights[1];
   CHECK(west.flight == 0 && west.wakings == 5 && west.lost_sleep == 5 * 118);
   CHECK(east.flight == 1 && east.wakings == 3 && east.lost_sleep == 2 * 118 + 10);
-}
-
-void a_bad_plan_throws() {
-  Plan plan = turning_wind();
-  const auto fly = [&] { Night night(plan); };
-  plan.flights[1].aircraft = 7;
-  CHECK(refusal(fly) == "flight 1 has an aircraft that isn't in the plan");
-
-  plan = turning_wind();
-  plan.tailwind_limit = NAN;
-  CHECK(mentions(refusal(fly), "tailwind_limit is NaN"));
-
-  plan = turning_wind();
-  plan.aircraft[0].noise[0].distance = 0;
-  CHECK(mentions(refusal(fly), "distance is 0"));
-
-  plan = turning_wind();
-  plan.seconds = 86401;
-  CHECK(mentions(refusal(fly), "seconds is 86401"));
-}
-
-void a_refusal_names_its_fault() {
-  const auto after = [](void (*spoil)(Plan &)) {
-    Plan plan = turning_wind();
-    spoil(plan);
-    return refusal([&] { Night night(plan); });
-  };
-  CHECK(after([](Plan &plan) { plan.winds.clear(); }) ==
-        "the first wind report has to be at second 0");
-  CHECK(after([](Plan &plan) { plan.winds[1].since = 0; }) ==
-        "wind report 1 isn't later than the one before it");
-  CHECK(after([](Plan &plan) { plan.aircraft[0].noise.clear(); }) ==
-        "aircraft 0 needs a noise table whose distances increase");
-  CHECK(after([](Plan &plan) { plan.routes[1].runway = 2; }) ==
-        "route 1 starts from a runway that isn't in the plan");
-  CHECK(after([](Plan &plan) { plan.routes[2].waypoints.clear(); }) == "route 2 has no waypoints");
-  CHECK(after([](Plan &plan) { plan.routes[2].destination = city; }) ==
-        "route 2 has the same runway and destination as an earlier one");
-  CHECK(after([](Plan &plan) { plan.routes.pop_back(); }) ==
-        "flight 2 has no route to its destination from a long enough runway");
-}
-
-void a_bad_question_throws_and_leaves_the_night_usable() {
-  const Night night(turning_wind());
-  const ListeningPoint nowhere = {.place = {INFINITY, 0}, .height = 0, .background = 30};
-  CHECK(mentions(refusal([&] { night.levels(nowhere); }), "place.east is Infinity"));
-  CHECK(mentions(refusal([&] { night.listen(east_point, NAN); }), "threshold is NaN"));
-  CHECK(mentions(refusal([&] { night.survey({}, 60); }), "at least one point"));
-  CHECK(night.listen(east_point, 60).exposure.events == 1);
 }
 
 void threads_can_share_a_night() {
@@ -252,13 +199,12 @@ int main() {
   grounded_flights_come_in_scheduled_order();
   any_number_of_grounded_flights_keep_their_order();
   a_point_hears_its_flyover();
+  a_point_hears_a_jet_until_its_route_ends();
   a_neighborhood_peaks_on_its_hill();
   a_neighborhood_rests_between_its_events();
   a_night_can_be_all_quiet_or_all_loud();
+  one_flight_wakes_a_home_once();
   each_side_of_town_is_woken_by_its_own_flight();
-  a_bad_plan_throws();
-  a_refusal_names_its_fault();
-  a_bad_question_throws_and_leaves_the_night_usable();
   threads_can_share_a_night();
   threads_can_survey_sleep_at_once();
 }

@@ -1,32 +1,34 @@
-// Tests what C++ is told about a number that's out of range.
+// Tests the words of every refusal that C++ can get, and that a refused question leaves its night
+// as it was.
 
 #include <cmath>
 #include <functional>
+#include <string>
+#include <tuple>
 #include <type_traits>
 
 #include "check.hpp"
 #include "nightnoise.hpp"
+#include "samples.hpp"
 
 using namespace nightnoise;
+using namespace samples;
 
 namespace {
 
-constexpr ListeningPoint listener = {.place = {6000, 0}, .height = 4, .background = 32};
-constexpr Home couple = {.point = listener, .residents = 2, .insulation = 15, .waking_level = 45,
-                         .settling_time = 600, .bedtime = 0, .rising_time = 3600};
+// Returns the message of the Error that the call throws.
+template <class Call>
+std::string refusal(Call call) {
+  try {
+    call();
+  } catch (const Error &error) {
+    return error.what();
+  }
+  return "nothing was thrown";
+}
 
-Plan one_flight() {
-  return {
-      .seconds = 3600,
-      .tailwind_limit = 5,
-      .runway_change_spacing = 300,
-      .runways = {{.start = {0, 0}, .heading = 90, .length = 2500, .rank = 1}},
-      .routes = {{.runway = 0, .destination = 1, .waypoints = {{40000, 0}}}},
-      .aircraft = {{.roll = 1800, .speed = 85, .climb_rate = 11, .spacing = 90,
-                    .noise = {{60, 99}, {300, 82}, {1200, 64}, {15000, 20}}}},
-      .flights = {{.scheduled = 600, .aircraft = 0, .destination = 1}},
-      .winds = {{.since = 0, .direction = 90, .speed = 4}},
-  };
+bool mentions(const std::string &message, const char *word) {
+  return message.find(word) != std::string::npos;
 }
 
 void a_plan_is_told_which_number_is_wrong() {
@@ -43,6 +45,41 @@ void a_plan_is_told_which_number_is_wrong() {
   plan.routes[0].waypoints = {{4000, 0}, {NAN, 0}};
   CHECK(refusal(fly) ==
         "route 0: waypoint 1: east is NaN, but its range is -100000000 to 100000000");
+
+  plan = one_flight();
+  plan.tailwind_limit = NAN;
+  CHECK(refusal(fly) == "tailwind_limit is NaN, but its range is 0 to 1000");
+
+  plan = one_flight();
+  plan.aircraft[0].noise[0].distance = 0;
+  CHECK(refusal(fly) == "aircraft 0: noise row 0: distance is 0, but its range is 1 to 10000000");
+
+  plan = one_flight();
+  plan.seconds = 86401;
+  CHECK(refusal(fly) == "seconds is 86401, but its range is 1 to 86400");
+}
+
+void a_plan_is_told_which_part_is_wrong() {
+  const auto after = [](void (*spoil)(Plan &)) {
+    Plan plan = turning_wind();
+    spoil(plan);
+    return refusal([&] { Night night(plan); });
+  };
+  CHECK(after([](Plan &plan) { plan.winds.clear(); }) ==
+        "the first wind report has to be at second 0");
+  CHECK(after([](Plan &plan) { plan.winds[1].since = 0; }) ==
+        "wind report 1 isn't later than the one before it");
+  CHECK(after([](Plan &plan) { plan.aircraft[0].noise.clear(); }) ==
+        "aircraft 0 needs a noise table whose distances increase");
+  CHECK(after([](Plan &plan) { plan.routes[1].runway = 2; }) ==
+        "route 1 starts from a runway that isn't in the plan");
+  CHECK(after([](Plan &plan) { plan.routes[2].waypoints.clear(); }) == "route 2 has no waypoints");
+  CHECK(after([](Plan &plan) { plan.routes[2].destination = city; }) ==
+        "route 2 has the same runway and destination as an earlier one");
+  CHECK(after([](Plan &plan) { plan.flights[1].aircraft = 7; }) ==
+        "flight 1 has an aircraft that isn't in the plan");
+  CHECK(after([](Plan &plan) { plan.routes.pop_back(); }) ==
+        "flight 2 has no route to its destination from a long enough runway");
 }
 
 void a_noise_table_is_told_which_row_is_louder() {
@@ -74,20 +111,51 @@ void a_rota_is_told_which_shift_is_wrong() {
   CHECK(adding({2000, 3000, 2}) == "shift 1 has a runway that isn't in the plan");
 }
 
+// Each of these returns an answer in a form that has ==.
+
+auto comparable(const Exposure &heard) {
+  std::vector<std::tuple<int64_t, int64_t, bool>> spells;
+  for (const Spell &spell : heard.spells) spells.push_back({spell.start, spell.end, spell.is_loud});
+  return std::tuple(heard.events, heard.peak, heard.peak_at, spells);
+}
+
+auto comparable(const Awakening &woken) {
+  std::vector<std::pair<int64_t, int64_t>> charges;
+  for (const Charge &charge : woken.charges) charges.push_back({charge.flight, charge.seconds});
+  return std::tuple(woken.start, woken.end, woken.peak, woken.peak_at, charges);
+}
+
+auto comparable(const Sleep &sleep) {
+  std::vector<decltype(comparable(Awakening{}))> awakenings;
+  for (const Awakening &woken : sleep.awakenings) awakenings.push_back(comparable(woken));
+  const Stretch rest = sleep.longest_sleep.value();
+  return std::tuple(sleep.awake_seconds, sleep.asleep_seconds, rest.start, rest.end, awakenings);
+}
+
+// Checks that a night of `one_flight` answers as a new one does. library_test.cpp has the answers.
+void check_is_as_flown(const Night &night) {
+  const Night fresh(one_flight());
+  CHECK(night.levels(listener) == fresh.levels(listener));
+  CHECK(comparable(night.listen(listener, 60).exposure) ==
+        comparable(fresh.listen(listener, 60).exposure));
+  CHECK(comparable(night.sleep(couple)) == comparable(fresh.sleep(couple)));
+}
+
 void a_question_is_told_what_is_wrong_and_leaves_the_night_as_it_was() {
   const Night night(one_flight());
   const ListeningPoint hushed = {.place = {6000, 0}, .height = 4, .background = -1};
+  const ListeningPoint nowhere = {.place = {INFINITY, 0}, .height = 4, .background = 32};
+  CHECK(refusal([&] { night.levels(nowhere); }) ==
+        "place.east is Infinity, but its range is -100000000 to 100000000");
   CHECK(refusal([&] { night.survey({listener, listener, hushed}, 60); }) ==
         "point 2: background is -1, but its range is 0 to 200");
   CHECK(refusal([&] { night.survey({listener}, 201); }) ==
         "threshold is 201, but its range is 0 to 200");
+  CHECK(refusal([&] { night.listen(listener, NAN); }) ==
+        "threshold is NaN, but its range is 0 to 200");
   CHECK(refusal([&] { night.survey({}, 60); }) == "a neighborhood needs at least one point");
 
-  const Exposure heard = night.listen(listener, 60).exposure;
-  CHECK(heard.events == 1 && heard.spells[1].start == 675 && heard.spells[1].end == 708);
-  CHECK(std::abs(heard.peak - 74.49) < 0.005 && heard.peak_at == 691);
-  const auto levels = night.levels(listener);
-  CHECK(levels[1091] > listener.background && levels[1092] == listener.background);
+  check_is_as_flown(night);
 }
 
 void a_home_is_told_what_is_wrong_and_leaves_the_night_as_it_was() {
@@ -107,14 +175,7 @@ void a_home_is_told_what_is_wrong_and_leaves_the_night_as_it_was() {
   }
   CHECK(refusal([&] { night.survey_sleep({}); }) == "a list of homes needs at least one home");
 
-  const Sleep sleep = night.sleep(couple);
-  CHECK(sleep.awakenings.size() == 1 && sleep.awake_seconds == 633 && sleep.asleep_seconds == 2967);
-  CHECK(sleep.longest_sleep.value().start == 1308 && sleep.longest_sleep.value().end == 3600);
-  const Awakening &woken = sleep.awakenings[0];
-  CHECK(woken.start == 675 && woken.end == 1308);
-  CHECK(std::abs(woken.peak - 59.49) < 0.005 && woken.peak_at == 691);
-  CHECK(woken.charges.size() == 1);
-  CHECK(woken.charges[0].flight == 0 && woken.charges[0].seconds == 633);
+  check_is_as_flown(night);
 }
 
 template <class Number>
@@ -276,6 +337,7 @@ int main() {
   every_number_in_a_question_is_named();
   every_number_in_a_home_is_named();
   a_plan_is_told_which_number_is_wrong();
+  a_plan_is_told_which_part_is_wrong();
   a_noise_table_is_told_which_row_is_louder();
   a_rota_is_told_which_shift_is_wrong();
   a_question_is_told_what_is_wrong_and_leaves_the_night_as_it_was();
