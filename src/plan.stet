@@ -2,7 +2,7 @@
 // positions in the plan's lists, counted from 0.
 
 import ./rota { Shift, is_rota }
-import ./sound { NoiseRow, find_louder_row, goes_outward, is_noise_table, never_gets_louder }
+import ./sound { NoiseRow, find_louder_row, goes_outward, goes_outward_spec, never_gets_louder }
 import ./units { Bearing, Knots, Meters, MetersPerSecond, Period, Point, Second }
 import ./wind { Wind, is_timeline }
 
@@ -60,14 +60,14 @@ pub data Plan {
 }
 
 // True if the route goes where the flight is going, from a runway that's long enough for it.
-pub spec fn Plan.suits(self, route: Route, flight: Flight) -> Bool {
+pub spec fn Plan.serves_spec(self, route: Route, flight: Flight) -> Bool {
   runway = @runways.get(route.runway) else return false
   aircraft = @aircraft.get(flight.aircraft) else return false
   route.destination == flight.destination and aircraft.roll <= runway.length
 }
 
 pub fn Plan.serves(self, route: Route, flight: Flight) -> Bool {
-  claim result == @suits(route, flight)
+  claim result == @serves_spec(route, flight)
 
   route.destination == flight.destination
     and @aircraft[flight.aircraft].roll <= @runways[route.runway].length
@@ -118,7 +118,7 @@ pub spec fn Plan.is_flyable(self) -> Bool {
     and is_rota(@rota)
     and (every shift in @rota { shift.runway < @runways.size })
     and (every aircraft in @aircraft {
-      goes_outward(aircraft.noise) and never_gets_louder(aircraft.noise)
+      goes_outward_spec(aircraft.noise) and never_gets_louder(aircraft.noise)
     })
     and (every route in @routes { route.runway < @runways.size and route.waypoints.size > 0 })
     and (every j in 0..@routes.size {
@@ -126,7 +126,7 @@ pub spec fn Plan.is_flyable(self) -> Bool {
     })
     and (every flight in @flights { flight.aircraft < @aircraft.size })
     and every flight in @flights {
-      any route in @routes { @suits(route, flight) }
+      any route in @routes { @serves_spec(route, flight) }
     }
 }
 
@@ -140,7 +140,7 @@ pub fn Plan.validate(self) fails BadPlan {
   validate_winds(@winds)
   validate_rota(@rota, @runways.size)
   for at, aircraft in @aircraft {
-    if not is_noise_table(aircraft.noise) { fail :bad_noise_table(at) }
+    if not goes_outward(aircraft.noise) { fail :bad_noise_table(at) }
 
     // A level was probably mistyped, and the report would be wrong but believable.
     if find_louder_row(aircraft.noise) is some(row) { fail :louder_noise_row(at, row) }

@@ -5,22 +5,22 @@ import ./plan { Flight, Plan, Route, Runway }
 import ./wind { Wind }
 
 // True if the flight may take this route in this wind. Neither ranks nor shifts have a say in that.
-pub spec fn is_allowed(plan: Plan, route: Route, flight: Flight, wind: Wind) -> Bool {
+pub spec fn is_allowed_spec(plan: Plan, route: Route, flight: Flight, wind: Wind) -> Bool {
   runway = plan.runways.get(route.runway) else return false
-  plan.suits(route, flight) and wind.tailwind(runway.heading) <= plan.tailwind_limit
+  plan.serves_spec(route, flight) and wind.tailwind(runway.heading) <= plan.tailwind_limit
 }
 
 // True if the wind leaves the flight no runway.
 pub spec fn is_held(plan: Plan, flight: Flight, wind: Wind) -> Bool {
-  every route in plan.routes { not is_allowed(plan, route, flight, wind) }
+  every route in plan.routes { not is_allowed_spec(plan, route, flight, wind) }
 }
 
 // True if the route at this index is allowed, and either its runway is on shift, or no allowed
 // one's is and it's preferred to them all.
 pub spec fn is_best(plan: Plan, index: Int, flight: Flight, wind: Wind, on_shift: Size?) -> Bool {
   chosen = plan.routes.get(index) else return false
-  is_allowed(plan, chosen, flight, wind) and every other, route in plan.routes {
-    if is_allowed(plan, route, flight, wind) {
+  is_allowed_spec(plan, chosen, flight, wind) and every other, route in plan.routes {
+    if is_allowed_spec(plan, route, flight, wind) {
       (runway, rival) = (plan.runways[chosen.runway], plan.runways[route.runway])
       chosen.runway == on_shift
         or (route.runway != on_shift and is_preferred(runway, rival, wind, index <= other))
@@ -48,11 +48,11 @@ pub fn choose(plan: Plan, flight: Flight, wind: Wind, on_shift: Size?) -> Size? 
   var best: Size? = none
   for index, route in plan.routes {
     invariant if best is some(at) {
-      at < index and is_allowed(plan, plan.routes[at], flight, wind)
+      at < index and is_allowed_spec(plan, plan.routes[at], flight, wind)
     }
 
     invariant every other, passed in plan.routes[..index] {
-      if is_allowed(plan, passed, flight, wind) {
+      if is_allowed_spec(plan, passed, flight, wind) {
         passed.runway != on_shift
           and best is some(at)
           and is_preferred(
@@ -64,7 +64,7 @@ pub fn choose(plan: Plan, flight: Flight, wind: Wind, on_shift: Size?) -> Size? 
       }
     }
 
-    if not is_usable(plan, route, flight, wind) { continue }
+    if not is_allowed(plan, route, flight, wind) { continue }
     if route.runway == on_shift { return index }
     if best is some(rival) and order(plan, plan.routes[rival], wind) <= order(plan, route, wind) {
       continue
@@ -88,8 +88,8 @@ pub proof fn same_air_same_route(
   claim choose(plan, flight, one, on_shift) == choose(plan, flight, other, on_shift)
 }
 
-fn is_usable(plan: Plan, route: Route, flight: Flight, wind: Wind) -> Bool {
-  claim result == is_allowed(plan, route, flight, wind)
+fn is_allowed(plan: Plan, route: Route, flight: Flight, wind: Wind) -> Bool {
+  claim result == is_allowed_spec(plan, route, flight, wind)
 
   plan.serves(route, flight)
     and wind.tailwind(plan.runways[route.runway].heading) <= plan.tailwind_limit

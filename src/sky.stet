@@ -3,7 +3,7 @@
 import ./climb { Position, track }
 import ./loudest { Loudest, Source }
 import ./plan { Flight, Plan }
-import ./sound { NoiseCurve, energy_of, is_noise_table, level_of }
+import ./sound { NoiseCurve, energy_of, goes_outward, level_of }
 import ./tower { Departure }
 import ./units { Decibels, Height, Period, Point, Second }
 
@@ -58,7 +58,7 @@ spec fn FlightPath.is_flown_by(self, plan: Plan, aircraft_index: Int, route_inde
   route = plan.routes.get(route_index) else return false
   runway = plan.runways.get(route.runway) else return false
   identical(@track, track(aircraft, runway, route.waypoints, plan.seconds))
-    and is_noise_table(aircraft.noise)
+    and goes_outward(aircraft.noise)
     and identical(@noise, NoiseCurve(aircraft.noise))
 }
 

@@ -24,12 +24,12 @@ pub fn average_level(levels: [F64]) -> F64 {
 pub data NoiseRow { distance: Meters, level: Decibels }
 
 // True if there's a row, and each is farther away than the one before it.
-pub spec fn goes_outward(rows: [NoiseRow]) -> Bool {
+pub spec fn goes_outward_spec(rows: [NoiseRow]) -> Bool {
   rows.size > 0 and every at in 1..rows.size { rows[at - 1].distance < rows[at].distance }
 }
 
-pub fn is_noise_table(rows: [NoiseRow]) -> Bool {
-  claim result == goes_outward(rows)
+pub fn goes_outward(rows: [NoiseRow]) -> Bool {
+  claim result == goes_outward_spec(rows)
 
   for at in 1..rows.size {
     if rows[at].distance <= rows[at - 1].distance { return false }
@@ -49,7 +49,7 @@ pub spec fn never_gets_louder(rows: [NoiseRow]) -> Bool {
 
 // Returns the position of the first row that's louder than the one before it.
 pub fn find_louder_row(rows: [NoiseRow]) -> Size? {
-  proved require goes_outward(rows)
+  proved require goes_outward_spec(rows)
   claim (result is none) == never_gets_louder(rows)
 
   for at in 1..rows.size {
@@ -71,7 +71,7 @@ type Band { distance: F64, energy: F64, exponent: F64 }
 const inverse_square = -2.0
 
 pub fn NoiseCurve.new(rows: [NoiseRow]) -> NoiseCurve {
-  require is_noise_table(rows)
+  require goes_outward(rows)
 
   var bands = List<Band>()
   for index, row in rows {

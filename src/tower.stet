@@ -252,7 +252,7 @@ pub proof fn shift_gives_rest(plan: Plan, left: Departure, shift: Shift) {
   claim left.runway == shift.runway
     or wind.tailwind(plan.runways[shift.runway].heading) > plan.tailwind_limit
     or not any route in plan.routes {
-      route.runway == shift.runway and plan.suits(route, plan.flights[left.flight])
+      route.runway == shift.runway and plan.serves_spec(route, plan.flights[left.flight])
     }
 }
 
