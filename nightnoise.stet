@@ -62,7 +62,7 @@ pub proof fn cutting_a_shift_changes_nothing(plan: Plan, cut: Plan, at: Size, se
   claim identical(Night.fly(cut), Night.fly(plan))
 
   // The same runway is on shift at each second, so the timetable is the same.
-  rota.cut_keeps_turns(plan.rota, cut.rota, at, second)
+  rota.cut_keeps_runway_on_shift(plan.rota, cut.rota, at, second)
   tower.same_timetable(plan, cut)
 
   // The same departures make the same sky.

@@ -19,20 +19,20 @@ pub spec fn runway_on_shift(shifts: [Shift], now: Int) -> Size? {
 }
 
 // True if the same runway, or none, is on shift from `from` until `until`.
-pub spec fn is_one_turn(shifts: [Shift], from: Int, until: Int) -> Bool {
+pub spec fn has_no_handover(shifts: [Shift], from: Int, until: Int) -> Bool {
   every now in from..until {
     runway_on_shift(shifts, now) == runway_on_shift(shifts, from)
   }
 }
 
 // Returns the runway that's on shift, and the next second at which a shift starts or ends.
-pub fn turn_at(shifts: [Shift], now: Second) -> (Size?, Second?) {
+pub fn on_shift_until(shifts: [Shift], now: Second) -> (Size?, Second?) {
   proved require is_rota(shifts)
   claim result.0 == runway_on_shift(shifts, now)
   claim if result.1 is some(ends) {
-    now < ends and is_one_turn(shifts, now, ends)
+    now < ends and has_no_handover(shifts, now, ends)
   } else {
-    every later: Int { is_one_turn(shifts, now, later) }
+    every later: Int { has_no_handover(shifts, now, later) }
   }
 
   shift = shifts.get(shifts.partition_point(each => each.end <= now)) else return (none, none)
@@ -46,7 +46,7 @@ pub spec fn is_cut(whole: [Shift], cut: [Shift], at: Int, second: UpToADay) -> B
   shift.start < second < shift.end and cut == whole[..at] + halves + whole[at + 1..]
 }
 
-pub proof fn cut_keeps_turns(whole: [Shift], cut: [Shift], at: Int, second: UpToADay) {
+pub proof fn cut_keeps_runway_on_shift(whole: [Shift], cut: [Shift], at: Int, second: UpToADay) {
   require is_rota(whole), is_cut(whole, cut, at, second)
   claim is_rota(cut)
   claim every now: Int { runway_on_shift(cut, now) == runway_on_shift(whole, now) }

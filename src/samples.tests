@@ -107,7 +107,7 @@ pub fn jets_at(scheduled: [Second]) -> Plan {
 }
 
 // The same, but with one shift in which they fly west.
-pub fn jets_in_turns(scheduled: [Second]) -> Plan {
+pub fn jets_with_shift(scheduled: [Second]) -> Plan {
   var night = Plan { ..jets_at(scheduled), rota: [shift_of(1000, 2000, westward)] }
   night.runways.push(Runway { start: point(2500.0, 0.0), heading: 270, length: 2500.0, rank: 2 })
   night.routes.push(Route {

@@ -81,10 +81,10 @@ pub spec fn is_ranking(
 spec fn is_worse(a: Toll, b: Toll, departures: [Departure]) -> Bool {
   if a.wakings != b.wakings { return a.wakings > b.wakings }
   if a.lost_sleep != b.lost_sleep { return a.lost_sleep > b.lost_sleep }
-  turn_of(a.flight, departures) < turn_of(b.flight, departures)
+  place_among_departures(a.flight, departures) < place_among_departures(b.flight, departures)
 }
 
-spec fn turn_of(flight: Int, departures: [Departure]) -> Int {
+spec fn place_among_departures(flight: Int, departures: [Departure]) -> Int {
   departures.find_where(left => left.flight == flight) else departures.size
 }
 
@@ -123,7 +123,7 @@ pub fn rank_flights(departures: [Departure], homes: [Home], sleeps: [Sleep]) -> 
   proof homes_add_up(departures, homes, sleeps)
   prove tolls.sum(toll => toll.lost_sleep)
     == departures.sum(left => lost_sleep_of(left.flight, homes, sleeps))
-  prove every i, left in departures { turn_of(left.flight, departures) == i }
+  prove every i, left in departures { place_among_departures(left.flight, departures) == i }
 
   // The sort is stable, so flights that tie stay in the order that they left.
   tolls.filter(toll => toll.lost_sleep > 0).sorted_by(toll => (-toll.wakings, -toll.lost_sleep))

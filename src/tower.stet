@@ -5,12 +5,12 @@
 // enough ahead. So a flight is only overtaken while the wind holds it.
 
 import ./plan { Plan }
-import ./rota { Shift, is_one_turn, runway_on_shift, turn_at }
+import ./rota { Shift, has_no_handover, runway_on_shift, on_shift_until }
 import ./routing
 import ./units { Second }
 import ./wind { Wind, is_in_force, is_timeline, report_at }
 
-part proofs/tower, proofs/turns
+part proofs/tower, proofs/equivalent_rotas
 
 // A flight that left. The flight, the runway and the route are positions in the plan's lists.
 pub data Departure {
@@ -124,7 +124,7 @@ spec fn none_may_follow_before(plan: Plan, gone: [Departure], second: Int) -> Bo
   }
 }
 
-// True if each flight left in its turn, and no flight could have left sooner in its place.
+// True if each flight was next when it left, and no flight could have left sooner in its place.
 pub spec fn is_prompt(plan: Plan, departures: [Departure]) -> Bool {
   last = departures.last() else return true
   gone = departures[..departures.size - 1]
@@ -159,7 +159,7 @@ pub fn sequence(plan: Plan) -> Timetable {
     invariant none_may_follow_before(plan, departures, now)
 
     report = report_at(plan.winds, now)
-    (on_shift, turn_ends) = turn_at(plan.rota, now)
+    (on_shift, shift_changes) = on_shift_until(plan.rota, now)
 
     // Until the wind changes, the same flight stays next, so the seconds before it can go are
     // skipped.
@@ -172,7 +172,7 @@ pub fn sequence(plan: Plan) -> Timetable {
 
     // When a shift starts or ends, the flight may get another runway, which may be clear sooner.
     clear = clear_at(plan, departures, departure.runway)
-    earliest = max(plan.flights[departure.flight].scheduled, min(clear, turn_ends else clear))
+    earliest = max(plan.flights[departure.flight].scheduled, min(clear, shift_changes else clear))
     if now < earliest {
       now = min(earliest, wind_changes)
       proof next_waits(plan, departures, queue, report, place, departure, now)

@@ -3,7 +3,7 @@
 import ../nightnoise { Night }
 import /src/home { Home }
 import /src/plan { Plan, Route }
-import /src/samples { couple, eastward, island, jets_at, jets_in_turns, listener_at, point }
+import /src/samples { couple, eastward, island, jets_at, jets_with_shift, listener_at, point }
 
 // Jets at seconds 600 and 2400, whose routes share their first 7 km.
 fn parting_ways() -> Plan {
@@ -34,7 +34,7 @@ test "a later flyover is the peak if it's a millionth of a decibel louder" {
 }
 
 test "of mirror images, the earlier is the peak of a point, a neighborhood and an awakening" {
-  (night, midway) = (Night.fly(jets_in_turns([600, 1500])), listener_at(1250.0, -1600.0))
+  (night, midway) = (Night.fly(jets_with_shift([600, 1500])), listener_at(1250.0, -1600.0))
   alone = night.listen(midway, 60.0).exposure
   together = night.survey([listener_at(1250.0, -3000.0), midway], 60.0).exposure
   for heard in [alone, together] {

@@ -43,7 +43,7 @@ proof fn all_wait(plan: Plan, gone: [Departure], queue: [Size], report: Int, now
   }
 }
 
-// In one wind, only one flight may go next, and within one turn of the rota, only by one route.
+// In one wind, only one flight may go next, and until the rota hands over, only by one route.
 proof fn only_next_may_go(
   plan: Plan,
   gone: [Departure],
@@ -86,7 +86,8 @@ proof fn next_waits(
   require heads_queue(plan, queue, place, next, plan.winds[report])
   require none_may_follow_before(plan, gone, next.second)
   require until <= plan.flights[next.flight].scheduled
-    or (until <= clear_at(plan, gone, next.runway) and is_one_turn(plan.rota, next.second, until))
+    or (until <= clear_at(plan, gone, next.runway)
+      and has_no_handover(plan.rota, next.second, until))
   claim none_may_follow_before(plan, gone, until)
 
   prove every other: Departure {

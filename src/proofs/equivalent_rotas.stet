@@ -4,7 +4,7 @@
 part of tower
 
 // True if the plans are valid, and only differ in how their rotas are written.
-pub spec fn has_same_turns(plan: Plan, other: Plan) -> Bool {
+pub spec fn have_equivalent_rotas(plan: Plan, other: Plan) -> Bool {
   plan.is_flyable()
     and other.is_flyable()
     and identical(other, Plan { ..plan, rota: other.rota })
@@ -14,7 +14,7 @@ pub spec fn has_same_turns(plan: Plan, other: Plan) -> Bool {
 }
 
 pub proof fn same_timetable(plan: Plan, other: Plan) {
-  require has_same_turns(plan, other)
+  require have_equivalent_rotas(plan, other)
   claim identical(sequence(plan), sequence(other))
 
   spec ours = sequence(plan)
@@ -24,7 +24,7 @@ pub proof fn same_timetable(plan: Plan, other: Plan) {
 }
 
 proof fn same_departures(plan: Plan, other: Plan, ours: [Departure], theirs: [Departure]) {
-  require has_same_turns(plan, other)
+  require have_equivalent_rotas(plan, other)
   require keeps_rules(plan, ours), is_prompt(plan, ours), is_complete(plan, ours)
   require keeps_rules(other, theirs), is_prompt(other, theirs), is_complete(other, theirs)
   claim identical(ours, theirs)
@@ -45,7 +45,7 @@ proof fn same_departures(plan: Plan, other: Plan, ours: [Departure], theirs: [De
 }
 
 proof fn same_start(plan: Plan, other: Plan, ours: [Departure], theirs: [Departure], count: Int) {
-  require has_same_turns(plan, other), 0 <= count <= min(ours.size, theirs.size)
+  require have_equivalent_rotas(plan, other), 0 <= count <= min(ours.size, theirs.size)
   require keeps_rules(plan, ours), is_prompt(plan, ours)
   require keeps_rules(other, theirs), is_prompt(other, theirs)
   claim identical(ours[..count], theirs[..count])
@@ -73,7 +73,7 @@ proof fn each_is_prompt(plan: Plan, departures: [Departure], at: Int) {
 }
 
 proof fn same_next(plan: Plan, other: Plan, gone: [Departure], ours: Departure, theirs: Departure) {
-  require has_same_turns(plan, other)
+  require have_equivalent_rotas(plan, other)
   require is_soonest(plan, gone, ours), is_within_limit(plan, ours)
   require is_soonest(other, gone, theirs), is_within_limit(other, theirs)
   claim identical(ours, theirs)
@@ -86,7 +86,7 @@ proof fn same_next(plan: Plan, other: Plan, gone: [Departure], ours: Departure, 
 }
 
 proof fn same_may_follow(plan: Plan, other: Plan, gone: [Departure], next: Departure) {
-  require has_same_turns(plan, other)
+  require have_equivalent_rotas(plan, other)
   claim may_follow(plan, gone, next) == may_follow(other, gone, next)
 }
 
