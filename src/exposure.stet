@@ -1,6 +1,6 @@
-// Sums up a night's sound levels the way a sleeper would: how loud, how often, and how long a rest.
+// Sums up a night's outdoor levels: the peak, the loud events and the quiet periods between them.
 
-import ./sound { reaches }
+import ./peak { find_peak, is_peak }
 import ./spells { Spell, covers, is_whole_spell, onsets, split }
 import ./units { Decibels, Second }
 
@@ -29,16 +29,6 @@ pub spec fn Exposure.accounts_for(self, levels: [F64], threshold: F64) -> Bool {
     and @loud_seconds == levels.count(level => level >= threshold)
     and @loud_seconds + @quiet_seconds == levels.size
     and is_longest_quiet(@longest_quiet, @spells)
-}
-
-// True if this is the highest level, and the first second that's within a billionth of a decibel
-// of it.
-pub spec fn is_peak(peak: F64, second: Int, levels: [F64]) -> Bool {
-  0 <= second < levels.size
-    and (any level in levels { identical(level, peak) })
-    and (every level in levels { not level > peak })
-    and (levels[second] >= peak - 1e-9 or (levels[second].is_nan() and peak.is_nan()))
-    and every t in 0..second { not levels[t] >= peak - 1e-9 }
 }
 
 // True if loud and quiet spells take turns through the whole night, and the counts follow from
@@ -81,20 +71,6 @@ pub fn Exposure.of(levels: [F64], threshold: Decibels) -> Exposure {
     longest_quiet: longest_quiet(all),
     spells: all,
   }
-}
-
-// Returns the highest level, and the first second that reaches it.
-pub fn find_peak(levels: [F64]) -> (F64, Second) {
-  require not levels.is_empty()
-  claim is_peak(result.0, result.1, levels)
-
-  var loudest = 0
-  for second, level in levels {
-    if level > levels[loudest] { loudest = second }
-  }
-
-  peak = levels[loudest]
-  (peak, levels[..loudest].find_where(level => reaches(level, peak)) else loudest)
 }
 
 fn longest_quiet(among: [Spell]) -> Spell? {

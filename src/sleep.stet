@@ -1,6 +1,6 @@
 // Sums up one home's night: its awakenings, the flights behind them, and the sleep in between.
 
-import ./exposure { find_peak, is_peak }
+import ./peak { find_peak, is_peak }
 import ./units { Second }
 
 // The seconds from `start` up to but not including `end`.
