@@ -92,10 +92,7 @@ export fn ListeningPointInput.checked(self) -> ListeningPoint fails BadInput {
   }
 
   ListeningPoint {
-    place: Point {
-      east: coordinate("place.east", @place.east),
-      north: coordinate("place.north", @place.north),
-    },
+    place: check_field("place", @place, place => place.checked()),
     height: height("height", @height),
     background: decibels("background", @background),
   }
@@ -167,9 +164,11 @@ fn check_rising(name: Str, home: Home) {
   }
 }
 
+// This only checks the ranges, and its callers then call `check_rising`. That refusal has the home
+// as its subject, which is "a home" by itself and "home 1" in a list, so only they can word it.
 fn HomeInput.checked(self) -> Home {
   Home {
-    point: @point.checked() catch problem { fail BadInput { message: "point.{problem.message}" } },
+    point: check_field("point", @point, point => point.checked()),
     residents: residents("residents", @residents),
     insulation: decibels("insulation", @insulation),
     waking_level: decibels("waking_level", @waking_level),
@@ -181,10 +180,7 @@ fn HomeInput.checked(self) -> Home {
 
 fn RunwayInput.checked(self) -> Runway {
   Runway {
-    start: Point {
-      east: coordinate("start.east", @start.east),
-      north: coordinate("start.north", @start.north),
-    },
+    start: check_field("start", @start, start => start.checked()),
     heading: bearing("heading", @heading),
     length: meters("length", @length),
     rank: @rank,
@@ -241,6 +237,15 @@ fn ShiftInput.checked(self) -> Shift {
   }
 }
 
+// Checks a field that has fields of its own, and adds its name to the message if it fails.
+fn check_field<Input, Item>(
+  field: Str,
+  input: Input,
+  check: fn(Input) -> Item fails BadInput,
+) -> Item {
+  check(input) catch problem { fail BadInput { message: "{field}.{problem.message}" } }
+}
+
 // Checks a list's items in order, and adds the position of one that fails to its message.
 fn check_each<Input, Item>(
   noun: Str,
@@ -262,6 +267,9 @@ fn check_each<Input, Item>(
   items
 }
 
+// A position in one of the plan's lists is a Size, and this is where Stet ends that type's range.
+const largest_size = 1 << 56
+
 // A range here that differed from its type's would break the claims above.
 fn bearing(field: Str, value: Int) -> Bearing { in_range(field, value, 0, 360) }
 fn coordinate(field: Str, value: F64) -> Coordinate { in_range(field, value, -1e8, 1e8) }
@@ -275,7 +283,7 @@ fn meters_per_second(field: Str, value: F64) -> MetersPerSecond {
 }
 
 fn period(field: Str, value: Int) -> Period { in_range(field, value, 1, 86_400) }
-fn position(field: Str, value: Int) -> Size { in_range(field, value, 0, 1 << 56) }
+fn position(field: Str, value: Int) -> Size { in_range(field, value, 0, largest_size) }
 fn residents(field: Str, value: Int) -> Residents { in_range(field, value, 1, 1_000_000) }
 fn second(field: Str, value: Int) -> Second { in_range(field, value, 0, Int.max_value()) }
 fn up_to_a_day(field: Str, value: Int) -> UpToADay { in_range(field, value, 0, 86_400) }
