@@ -1,14 +1,13 @@
 // The library's answers, in the short forms that the tests compare. As in the library, a stretch of
 // time is given by its `start` and its `end`, which is the first second that's not in it.
 
-import ../nightnoise { Night }
 import ./exposure { Exposure }
-import ./plan { Plan }
 import ./sleep { Sleep }
+import ./tower { Departure }
 
 // Each departure's flight, second and runway.
-pub fn board(plan: Plan) -> List<(Int, Int, Int)> {
-  Night.fly(plan).departures().map(left => (Int(left.flight), Int(left.second), Int(left.runway)))
+pub fn board(departures: [Departure]) -> List<(Int, Int, Int)> {
+  departures.map(left => (Int(left.flight), Int(left.second), Int(left.runway)))
 }
 
 pub fn events(heard: Exposure) -> List<(Int, Int)> {

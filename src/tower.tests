@@ -6,22 +6,27 @@ import ./samples {
   shift_of, westward, wind_from,
 }
 
+fn departures_of(plan: Plan) -> List<Departure> {
+  plan.validate()
+  sequence(plan).departures
+}
+
 test "flights leave in scheduled order, each as far behind as its leader needs" {
   night = calm_plan([flight_at(1000), flight_at(10, heavy), flight_at(10), flight_at(0)])
-  expect board(night)
+  expect board(departures_of(night))
     == [(3, 0, eastward), (1, 60, eastward), (2, 180, eastward), (0, 1000, eastward)]
 }
 
 test "a delayed flight gets the runway for the wind that it leaves in" {
   var night = calm_plan([flight_at(0), flight_at(0)])
   night.winds.push(wind_from(270, 10.0, since: 60))
-  expect board(night) == [(0, 0, eastward), (1, 100, westward)]
+  expect board(departures_of(night)) == [(0, 0, eastward), (1, 100, westward)]
 }
 
 test "a flight that the wind holds lets others by, and goes when it drops" {
   var night = calm_plan([flight_at(0, jet, island), flight_at(30)])
   night.winds = [wind_from(270, 10.0), wind_from(270, 4.0, since: 900)]
-  expect board(night) == [(1, 30, westward), (0, 900, eastward)]
+  expect board(departures_of(night)) == [(1, 30, westward), (0, 900, eastward)]
   expect sequence(night).departures.map(left => left.tailwind) == [0.0, 4.0]
 }
 
@@ -33,20 +38,20 @@ test "a flight is grounded if the wind, the queue or its schedule keeps it past 
     flight_at(3599),
   ])
   night.winds = [wind_from(270, 10.0), wind_from(0, 0.0, since: Int.max_value())]
-  expect board(night) == [(2, 3599, westward)]
+  expect board(departures_of(night)) == [(2, 3599, westward)]
   expect sequence(night).grounded == [1, 3, 0]
 }
 
 test "neither a crosswind nor a tailwind that rises during the roll stops a takeoff" {
   var night = calm_plan([flight_at(10, jet, island)])
   night.winds = [wind_from(0, 80.0), wind_from(270, 40.0, since: 11)]
-  expect board(night) == [(0, 10, eastward)]
+  expect board(departures_of(night)) == [(0, 10, eastward)]
 }
 
 test "a flight waits for the preferred runway, even if that grounds it" {
   var night = calm_plan([flight_at(0), flight_at(60)])
   night.winds = [wind_from(270, 10.0), wind_from(0, 0.0, since: 1)]
-  expect board(night) == [(0, 0, westward), (1, 100, eastward)]
+  expect board(departures_of(night)) == [(0, 0, westward), (1, 100, eastward)]
   night.seconds = 100
   expect sequence(night).grounded == [1]
 }
@@ -54,15 +59,15 @@ test "a flight waits for the preferred runway, even if that grounds it" {
 test "a flight stops waiting for a shift's runway when the shift ends" {
   var night = calm_plan([flight_at(0), flight_at(0)])
   night.rota = [shift_of(10, 80, westward)]
-  expect board(night) == [(0, 0, eastward), (1, 80, eastward)]
+  expect board(departures_of(night)) == [(0, 0, eastward), (1, 80, eastward)]
   night.rota = [shift_of(10, 50, westward)]
-  expect board(night) == [(0, 0, eastward), (1, 60, eastward)]
+  expect board(departures_of(night)) == [(0, 0, eastward), (1, 60, eastward)]
 }
 
 test "a flight stops waiting for the preferred runway when the one in use comes on shift again" {
   var night = calm_plan([flight_at(0), flight_at(0)])
   night.rota = [shift_of(0, 10, westward), shift_of(80, 200, westward)]
-  expect board(night) == [(0, 0, westward), (1, 80, westward)]
+  expect board(departures_of(night)) == [(0, 0, westward), (1, 80, westward)]
 }
 
 test "a flight waits for a shift's runway, even if that grounds it" {
@@ -138,9 +143,9 @@ fn gusty_plan(seed: u32) -> Plan {
 
 test "the tower agrees with one that tries every second" (seed: u32) {
   for night in [gusty_plan(seed), random_plan(seed)] {
-    expect board(night) == model_board(night)
+    expect board(departures_of(night)) == model_board(night)
 
     by_rank = Plan { ..night, rota: [] }
-    expect board(by_rank) == model_board(by_rank)
+    expect board(departures_of(by_rank)) == model_board(by_rank)
   }
 }

@@ -10,10 +10,9 @@ import /src/samples { couple, eastward, jets_at, listener_at }
 const late_risers = Home { ..couple, point: listener_at(-500.0, 0.0), rising_time: 86_400 }
 
 test "a night of one second has room for a flight, an event and an awakening" {
-  plan = Plan { ..jets_at([0]), seconds: 1 }
-  expect board(plan) == [(0, 0, eastward)]
+  night = Night.fly(Plan { ..jets_at([0]), seconds: 1 })
+  expect board(night.departures()) == [(0, 0, eastward)]
 
-  night = Night.fly(plan)
   report = night.listen(late_risers.point, 60.0)
   expect events(report.exposure) == [(0, 1)] and report.exposure.longest_quiet is none
   expect peak(report.exposure) == (75.37, 0) and report.average.round_to(2) == 75.37
