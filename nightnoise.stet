@@ -224,7 +224,7 @@ export fn Night.sleep(self, home: Home) -> Sleep {
 
   claim toll.is_charged_in_full(result, @departures())
 
-  heard = @sky.overflights(home.ear())
+  heard = @sky.overflights(home.point.ear())
   levels = home.indoor_levels(heard.energies)
   Sleep.of(home.bedtime, levels, home.charged_flights(levels, heard.loudest))
 }

@@ -1,6 +1,5 @@
 // Decides which seconds a home spends awake, and which flight each of them is charged to.
 
-import ./climb { Position }
 import ./loudest { Loudest }
 import ./sky { ListeningPoint }
 import ./sound { energy_of, level_of, reaches }
@@ -22,8 +21,6 @@ pub data Home {
   bedtime: UpToADay,
   rising_time: UpToADay,
 }
-
-pub fn Home.ear(self) -> Position { Position.over(@point.place, @point.height) }
 
 // Returns the levels indoors, when the aircraft together have these energies outside. They're
 // counted from the waking level, so one that's just at it in whole decibels comes out exact.

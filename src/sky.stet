@@ -14,6 +14,8 @@ pub data ListeningPoint {
   background: Decibels,
 }
 
+pub fn ListeningPoint.ear(self) -> Position { Position.over(@place, @height) }
+
 // A path's key is the positions in the plan of its aircraft and its route.
 pub type Sky { pub readonly seconds: Period, paths: Map<(Size, Size), FlightPath> }
   claim every _, path in @paths {
@@ -131,7 +133,8 @@ fn FlightPath.new(plan: Plan, aircraft_index: Size, route_index: Size) -> Flight
 }
 
 // The energy that reaches an ear at one second, from each aircraft on these paths. Floats round as
-// they're added, so this has to go in the same order as `Sky.energies`.
+// they're added, so this has to go in the same order as `Sky.energies` and `Sky.overflights`: path
+// by path, and on each path flight by flight.
 spec fn energy_from(paths: [FlightPath], ear: Position, now: Int) -> F64 {
   last = paths.last() else return 0.0
   last.add_energy(energy_from(paths[..paths.size - 1], ear, now), last.departures, ear, now)
@@ -158,28 +161,32 @@ pub fn Sky.levels(self, point: ListeningPoint) -> List<F64> {
 
   // This adds to the background's level, so that rounding never takes a level below that.
   background = energy_of(point.background)
-  @energies(Position.over(point.place, point.height))
-    .map(energy => point.background + level_of(1.0 + energy / background))
+  @energies(point.ear()).map(energy => point.background + level_of(1.0 + energy / background))
 }
 
-// Returns the energy of all the aircraft together at each second of the night.
+// Returns the energy of all the aircraft together at each second of the night. `Sky.overflights`
+// has the same energies, but it also finds the loudest flight, which a point shouldn't pay for.
 fn Sky.energies(self, ear: Position) -> List<F64> {
   claim result.size == @seconds
   claim every now, total in result { identical(total, energy_from(@paths.values(), ear, now)) }
 
   var totals = List.filled(@seconds, 0.0)
-  for _, path in @paths { path.add_energies(edit totals, ear) }
+  for _, path in @paths { path.add_energies(edit totals, path.flyover(ear)) }
 
   totals
 }
 
-fn FlightPath.add_energies(self, edit totals: [F64], ear: Position) {
+// Adds in each flight on this path, which has the flyover's energies from the second that it left.
+fn FlightPath.add_energies(self, edit totals: [F64], flyover: [F64]) {
   proved require every left in @departures { left.second < totals.size }
-  claim every now, total in totals {
-    identical(total, @add_energy((old totals)[now], @departures, ear, now))
+  claim every ear: Position {
+    if identical(flyover, @flyover(ear)) {
+      every now, total in totals {
+        identical(total, @add_energy((old totals)[now], @departures, ear, now))
+      }
+    }
   }
 
-  flyover = @flyover(ear)
   for left in @departures { add_from(edit totals, left.second, flyover) }
 }
 
@@ -239,6 +246,8 @@ spec fn Sky.makes(self, found: Source?, ear: Position, now: Int) -> Bool {
   }
 }
 
+// Returns what `Sky.energies` does, and the loudest flight too, which only a home needs. It doesn't
+// call that, since each path's flyover would then be worked out twice.
 pub fn Sky.overflights(self, ear: Position) -> Overflights {
   claim result.energies.size == @seconds and result.loudest.seconds() == @seconds
   claim every now, total in result.energies {
@@ -255,10 +264,8 @@ pub fn Sky.overflights(self, ear: Position) -> Overflights {
   var energies = List.filled(@seconds, 0.0), loudest = Loudest(@seconds)
   for _, path in @paths {
     flyover = path.flyover(ear)
-    for left in path.departures {
-      add_from(edit energies, left.second, flyover)
-      loudest.hear(left, flyover)
-    }
+    path.add_energies(edit energies, flyover)
+    for left in path.departures { loudest.hear(left, flyover) }
   }
 
   Overflights { energies, loudest }

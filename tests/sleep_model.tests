@@ -4,6 +4,7 @@
 
 import random
 import ../nightnoise { Night }
+import /src/climb { Position }
 import /src/home { Home }
 import /src/plan { Plan }
 import /src/samples { random_plan, random_point }
@@ -17,7 +18,8 @@ type Wakeful { flight: Size, level: F64 }
 
 // Returns each second of the night up to the rising time, with none for those that aren't awake.
 fn model_seconds(plan: Plan, departures: [Departure], home: Home) -> List<Wakeful?> {
-  alone = departures.map(left => Sky(plan, [left]).overflights(home.ear()).energies)
+  ear = Position.over(home.point.place, home.point.height)
+  alone = departures.map(left => Sky(plan, [left]).overflights(ear).energies)
   var seconds = List<Wakeful?>(), disturbed = List<Int>()
   for now in 0..min(plan.seconds, home.rising_time) {
     var together = 0.0
