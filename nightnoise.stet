@@ -15,7 +15,7 @@ import ./src/units { Decibels, UpToADay }
 
 // A night that has been flown. It keeps nothing of its plan's memory, and never changes.
 pub type Night { timetable: Timetable, sky: Sky }
-  claim @sky.has_only(@timetable.departures) and toll.leave_once(@timetable.departures)
+  claim @sky.has_only(@timetable.departures) and tower.leave_once(@timetable.departures)
 
 // Chooses each flight's runway and time, and climbs it along its route.
 export fn Night.fly(plan: Plan) -> Night fails BadPlan {
@@ -39,19 +39,7 @@ export fn Night.fly(plan: Plan) -> Night fails BadPlan {
 
   plan.validate()
   timetable = tower.sequence(plan)
-  prove every left in timetable.departures {
-    timetable.departures.count(each => each.flight == left.flight) == 1
-  } by {
-    leaves_at_most_once(plan, timetable, left.flight)
-  }
-
   Night { sky: Sky(plan, timetable.departures), timetable }
-}
-
-proof fn leaves_at_most_once(plan: Plan, timetable: Timetable, flight: Size) {
-  require tower.lists_each_once(plan, timetable.departures, timetable.grounded)
-  require flight < plan.flights.size
-  claim timetable.departures.count(each => each.flight == flight) <= 1
 }
 
 // Cutting a shift into two that touch, with the same runway, gives the very same night, and so the

@@ -2,7 +2,7 @@
 
 import ./home { Home }
 import ./sleep { Awakening, Charge, Sleep }
-import ./tower { Departure }
+import ./tower { Departure, leave_once }
 import ./units { Residents }
 
 part proofs/toll
@@ -86,10 +86,6 @@ spec fn is_worse(a: Toll, b: Toll, departures: [Departure]) -> Bool {
 
 spec fn place_among_departures(flight: Int, departures: [Departure]) -> Int {
   departures.find_where(left => left.flight == flight) else departures.size
-}
-
-pub spec fn leave_once(departures: [Departure]) -> Bool {
-  every left in departures { departures.count(each => each.flight == left.flight) == 1 }
 }
 
 // Returns the toll of each flight that's charged with anything, from the worst down.

@@ -81,6 +81,11 @@ pub spec fn lists_each_once(plan: Plan, departures: [Departure], grounded: [Size
     }
 }
 
+// True if no flight leaves twice.
+pub spec fn leave_once(departures: [Departure]) -> Bool {
+  every left in departures { departures.count(each => each.flight == left.flight) == 1 }
+}
+
 // True if the flights are in scheduled order, with ties in the plan's order.
 pub spec fn is_in_order(plan: Plan, queue: [Size]) -> Bool {
   every j in 0..queue.size {
@@ -144,6 +149,7 @@ pub fn sequence(plan: Plan) -> Timetable {
   claim terminates
   claim keeps_rules(plan, result.departures)
   claim lists_each_once(plan, result.departures, result.grounded)
+  claim leave_once(result.departures)
   claim is_in_order(plan, result.grounded)
   claim is_prompt(plan, result.departures) and is_complete(plan, result.departures)
 
@@ -184,6 +190,7 @@ pub fn sequence(plan: Plan) -> Timetable {
     _ = queue.remove(place)
   }
 
+  proof none_leaves_twice(plan, departures, queue)
   Timetable { departures, grounded: queue }
 }
 

@@ -1,5 +1,6 @@
 // Why the tower misses no chance to send a flight, though it skips most of the night's seconds.
-// Each of the three ways round the loop in `sequence` has a lemma.
+// Each of the three ways round the loop in `sequence` has a lemma. Why no flight leaves twice is
+// here too.
 
 part of tower
 
@@ -28,6 +29,21 @@ spec fn heads_queue(plan: Plan, queue: [Size], place: Int, next: Departure, wind
 proof fn waits_in_queue(plan: Plan, gone: [Departure], queue: [Size], flight: Size) {
   require lists_each_once(plan, gone, queue), flight < plan.flights.size
   claim queue.has(flight) == not has_left(flight, gone)
+}
+
+proof fn none_leaves_twice(plan: Plan, gone: [Departure], queue: [Size]) {
+  require lists_each_once(plan, gone, queue)
+  claim leave_once(gone)
+
+  // Without this step, the proof takes a long search.
+  prove every left in gone { gone.count(each => each.flight == left.flight) == 1 } by {
+    leaves_at_most_once(plan, gone, queue, left.flight)
+  }
+}
+
+proof fn leaves_at_most_once(plan: Plan, gone: [Departure], queue: [Size], flight: Size) {
+  require lists_each_once(plan, gone, queue), flight < plan.flights.size
+  claim gone.count(each => each.flight == flight) <= 1
 }
 
 // While the wind holds the whole queue, nothing may leave.
