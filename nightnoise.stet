@@ -1,7 +1,6 @@
 // Flies a night's departures over a town, and reports what its neighborhoods hear and who is woken.
 
 import ./src/climb { Position }
-import ./src/exposure { Exposure }
 import ./src/home { Home }
 import ./src/input  // C++ calls its exports before those below.
 import ./src/plan { BadPlan, Plan }
@@ -9,6 +8,7 @@ import ./src/rota
 import ./src/sky { ListeningPoint, Sky }
 import ./src/sleep { Sleep }
 import ./src/sound { average_level }
+import ./src/survey { NeighborhoodReport, PointReport }
 import ./src/toll { Toll, rank_flights, residents_woken }
 import ./src/tower { Departure, Timetable }
 import ./src/units { Decibels, UpToADay }
@@ -76,12 +76,6 @@ export fn Night.levels(self, point: ListeningPoint) -> List<F64> {
   @sky.levels(point)
 }
 
-pub data PointReport {
-  // The night's energy average in decibels (Leq), with the background included.
-  average: F64,
-  exposure: Exposure,
-}
-
 // Reports on one point, where a second is loud if its level is at or above the threshold.
 export fn Night.listen(self, point: ListeningPoint, threshold: Decibels) -> PointReport {
   claim never panics
@@ -91,18 +85,6 @@ export fn Night.listen(self, point: ListeningPoint, threshold: Decibels) -> Poin
   claim result.exposure.is_whole_night(@seconds())
 
   PointReport.of(@levels(point), threshold)
-}
-
-fn PointReport.of(levels: [F64], threshold: Decibels) -> PointReport {
-  PointReport { average: average_level(levels), exposure: Exposure.of(levels, threshold) }
-}
-
-pub data NeighborhoodReport {
-  // At each second, the neighborhood has the level of its loudest point. So it's quiet only while
-  // all of its points are.
-  exposure: Exposure,
-  // In the order that the points were given.
-  points: List<PointReport>,
 }
 
 // Reports on the neighborhood that these points make up, and on each of them.
@@ -141,45 +123,7 @@ export fn Night.survey(self, points: [ListeningPoint], threshold: Decibels) -> N
       and any point in points { @levels(point).has(peak) }
   }
 
-  var loudest = List.filled(@seconds(), -F64.infinity()), reports = List<PointReport>()
-  for done, point in points {
-    invariant every level in loudest { not level.is_nan() }
-    invariant every t, level in loudest {
-      (level >= threshold) == any each in points[..done] { @levels(each)[t] >= threshold }
-    }
-
-    invariant every t, level in loudest {
-      every each in points[..done] { not @levels(each)[t] > level }
-    }
-
-    invariant every t, level in loudest {
-      level == -F64.infinity() or any each in points[..done] { @levels(each)[t] == level }
-    }
-
-    levels = @levels(point)
-    reports.push(PointReport.of(levels, threshold))
-    keep_louder(edit loudest, levels)
-  }
-
-  together = Exposure.of(loudest, threshold)
-
-  // The peak itself may come later than the second that's given for it.
-  spec highest_at = loudest.find_where(level => level == together.peak) else 0
-  prove loudest[highest_at] == together.peak
-  prove together.peak == -F64.infinity()
-    or any point in points { @levels(point)[highest_at] == together.peak }
-  NeighborhoodReport { exposure: together, points: reports }
-}
-
-fn keep_louder(edit loudest: [F64], levels: [F64]) {
-  require loudest.size == levels.size
-  claim every t, level in levels {
-    identical(loudest[t], if level > (old loudest)[t] { level } else { (old loudest)[t] })
-  }
-
-  for second, level in levels {
-    if level > loudest[second] { loudest[second] = level }
-  }
+  NeighborhoodReport.of(@sky, points, threshold)
 }
 
 // Reports when one home is awake, and which flights are to blame.
