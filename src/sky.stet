@@ -170,24 +170,13 @@ fn Sky.energies(self, ear: Position) -> List<F64> {
   claim result.size == @seconds
   claim every now, total in result { identical(total, energy_from(@paths.values(), ear, now)) }
 
-  var totals = List.filled(@seconds, 0.0)
-  for _, path in @paths { path.add_energies(edit totals, path.flyover(ear)) }
-
-  totals
-}
-
-// Adds in each flight on this path, which has the flyover's energies from the second that it left.
-fn FlightPath.add_energies(self, edit totals: [F64], flyover: [F64]) {
-  proved require every left in @departures { left.second < totals.size }
-  claim every ear: Position {
-    if identical(flyover, @flyover(ear)) {
-      every now, total in totals {
-        identical(total, @add_energy((old totals)[now], @departures, ear, now))
-      }
-    }
+  var energies = List.filled(@seconds, 0.0)
+  for _, path in @paths {
+    flyover = path.flyover(ear)
+    for left in path.departures { add_from(edit energies, left.second, flyover) }
   }
 
-  for left in @departures { add_from(edit totals, left.second, flyover) }
+  energies
 }
 
 // Returns the energy that reaches an ear from one aircraft, at each second of its flight.
@@ -246,8 +235,8 @@ spec fn Sky.makes(self, found: Source?, ear: Position, now: Int) -> Bool {
   }
 }
 
-// Returns what `Sky.energies` does, and the loudest flight too, which only a home needs. It doesn't
-// call that, since each path's flyover would then be worked out twice.
+// Returns what `Sky.energies` does, and the loudest flight too, which only a home needs. It repeats
+// that one's loops, since a second pass over the paths or their flights would be slower.
 pub fn Sky.overflights(self, ear: Position) -> Overflights {
   claim result.energies.size == @seconds and result.loudest.seconds() == @seconds
   claim every now, total in result.energies {
@@ -264,8 +253,10 @@ pub fn Sky.overflights(self, ear: Position) -> Overflights {
   var energies = List.filled(@seconds, 0.0), loudest = Loudest(@seconds)
   for _, path in @paths {
     flyover = path.flyover(ear)
-    path.add_energies(edit energies, flyover)
-    for left in path.departures { loudest.hear(left, flyover) }
+    for left in path.departures {
+      add_from(edit energies, left.second, flyover)
+      loudest.hear(left, flyover)
+    }
   }
 
   Overflights { energies, loudest }
