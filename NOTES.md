@@ -51,5 +51,6 @@ These are the ones that neither SPEC.md nor README.md gives.
 ### Sleep
 - A home is in bed from its bedtime up to, but not including, its rising time or the night's end, whichever is first. That may be no time at all. Sound outside it counts for nothing, so everyone is asleep at bedtime unless that second disturbs.
 - A home's background has to be in range, though it isn't used.
+- An awakening is begun by the flight that's charged with its first second.
 - A sleep's `end` is the first second that's not in it.
 - In the answer for a list of homes, the flights with most wakings come first, then those with most lost sleep, and then the one that left first. A home that's listed twice counts twice.

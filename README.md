@@ -27,7 +27,7 @@ Northfield         0    0 s  49 dB          35 dB  8h00 from 23:00:00
 
 ## Call it
 
-Describe the night in a `Plan`, fly it by making a `Night`, and then ask that what a neighborhood heard. In this example two flights leave, and a change of wind sends the second over the west end of town.
+Describe the night in a `Plan`, fly it by making a `Night`, and then ask the night what a neighborhood heard. In this example two flights leave, and a change of wind sends the second over the west end of town.
 
 Distances are in meters, an aircraft's speeds in meters a second, wind in knots, levels in A-weighted decibels, and times in seconds since the night began. A plan's parts refer to each other by index.
 
